@@ -1,0 +1,3 @@
+# Ride opening clearance
+
+An HTTP service that says whether an amusement ride may open. SPEC.md describes it.

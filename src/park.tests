@@ -1,0 +1,30 @@
+// What the scenes share: the real server on a simulated machine, and the park's staff.
+import json
+import server/scenarios { TestClient, as_user }
+import ./main
+
+pub const staff_file = """
+  olive 1 [REDACTED]olive
+  mia 2 [REDACTED]mia
+  max 2 [REDACTED]max
+  sue 3 [REDACTED]sue
+
+  """
+
+pub fn with_server(scene: fn()) {
+  scenarios.run(main.main, files: [("staff.txt", staff_file)], scene)
+}
+
+pub fn person(name: Str) -> TestClient {
+  as_user(name).with_header("authorization", "Bearer [REDACTED]{name}")
+}
+
+pub fn operator() -> TestClient { person("olive") }
+pub fn mechanic() -> TestClient { person("mia") }
+pub fn other_mechanic() -> TestClient { person("max") }
+pub fn supervisor() -> TestClient { person("sue") }
+
+pub fn add_ride(id: Str) {
+  body = json.object().put("id", id).put("name", "The {id}").finish()
+  expect supervisor().post("/rides", body).status() == 201
+}
