@@ -12,10 +12,13 @@ table role_numbered(number: Int) -> Role? {
   else => none
 }
 
-pub type Action = register
+pub type Action = register | lock_out
 
 // Roles aren't ranks: a supervisor can't do a mechanic's or an operator's job.
-table role_for(action: Action) -> Role { :register => :supervisor }
+table role_for(action: Action) -> Role {
+  :register => :supervisor
+  :lock_out => :mechanic
+}
 
 pub fn may(tx: Tx, action: Action) -> Bool { role_numbered(tx.role) == role_for(action) }
 

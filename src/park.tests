@@ -28,3 +28,9 @@ pub fn add_ride(id: Str) {
   body = json.object().put("id", id).put("name", "The {id}").finish()
   expect supervisor().post("/rides", body).status() == 201
 }
+
+// Returns the lockout's path.
+pub fn lock_out(by: TestClient, ride: Str) -> Text {
+  id = by.post("/rides/{ride}/lockouts", `{"reason":"brakes"}`).text_at("id")
+  "/rides/{ride}/lockouts/{id}"
+}

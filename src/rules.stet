@@ -1,12 +1,24 @@
 // The rules that every change has to pass, whichever route made it. A change that breaks one saves
 // nothing.
-import server/saved_state { Tx }
-import ./state { State }
+part of state
 
-pub inline fn enforce(before: State, after: State, edit tx: Tx) {
-  State { rides } = after  // A new table won't compile until it's listed here.
+pub State is saved_state.Stored {
+  fn rules(before: State, after: State, edit tx: Tx) {
+    State { rides, lockouts } = after  // A new table won't compile until it's listed here.
 
-  nothing_removed = rides.all_changes(before.rides, (_, _, ride) => ride is not none)
-  kept_equipment = tx.keeps_rule("equipment is never removed from the records", nothing_removed)
-  proved require kept_equipment
+    nothing_removed = rides.all_changes(before.rides, (_, _, ride) => ride is not none)
+    kept_equipment = tx.keeps_rule("equipment is never removed from the records", nothing_removed)
+    proved require kept_equipment
+
+    only_own_lockouts = lockouts.all_changes(before.lockouts, (_, was, now) => match (was, now) {
+      (_, none) => false
+      (none, some(placed)) => placed.mechanic == tx.user_id and access.may(tx, :lock_out)
+      (some(held), some(removed)) => held.mechanic == tx.user_id
+        and held == Lockout { ..removed, removed_at: none }
+    })
+
+    kept_lockouts =
+      tx.keeps_rule("a lockout is placed and removed only by its own mechanic", only_own_lockouts)
+    proved require kept_lockouts
+  }
 }

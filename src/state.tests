@@ -1,0 +1,45 @@
+// These break each rule on purpose. The routes never do, so nothing else would notice if a rule
+// were weakened.
+
+type Person { name: Text, role: Int }
+
+const mia = Person { name: "mia", role: 2 }
+const max_the_mechanic = Person { name: "max", role: 2 }
+const sue = Person { name: "sue", role: 3 }
+
+const morning = Moment.from_seconds(1_800_000_000)
+const mias_lockout = Lockout { mechanic: "mia", reason: "brakes", placed_at: morning }
+
+fn small_park() -> State {
+  var state = State {}
+  state.rides.insert("comet", Ride { name: "The Comet" })
+  state.lockouts.insert(("comet", "1"), mias_lockout)
+  state
+}
+
+fn is_allowed(person: Person, make_edit: fn(edit State)) -> Bool {
+  before = small_park()
+  var after = copy before, tx = saved_state.fake_tx(person.name, morning + 1h, person.role)
+  make_edit(edit after)
+  saved_state.run_rules(before, after, edit tx)
+  tx.broken_rule is none
+}
+
+test "equipment is never removed from the records" {
+  expect not is_allowed(sue, state => state.rides.remove("comet"))
+}
+
+test "a lockout is placed and removed only by its own mechanic" {
+  removed = Lockout { ..mias_lockout, removed_at: morning + 1h }
+  expect is_allowed(mia, state => state.lockouts.put(("comet", "1"), removed))
+  expect is_allowed(mia, state => state.lockouts.put(("comet", "2"), mias_lockout))
+  expect not is_allowed(mia, state => state.lockouts.remove(("comet", "1")))
+
+  for other in [max_the_mechanic, sue] {
+    taken_over = Lockout { ..mias_lockout, mechanic: other.name }
+    expect not is_allowed(other, state => state.lockouts.put(("comet", "1"), removed))
+    expect not is_allowed(other, state => state.lockouts.put(("comet", "1"), taken_over))
+    expect not is_allowed(other, state => state.lockouts.put(("comet", "2"), mias_lockout))
+    expect not is_allowed(other, state => state.lockouts.remove(("comet", "1")))
+  }
+}
