@@ -8,13 +8,17 @@ import server/auth
 import server/config
 import server/http
 import server/saved_state
+import ./components
 import ./lockouts
 import ./rides
 import ./state { database }
+import ./vehicles
 
 fn add_routes(edit router: http.Router<Text>, staff_file: Path) {
   router.require_sign_in()
   rides.add_routes(edit router)
+  vehicles.add_routes(edit router)
+  components.add_routes(edit router)
   lockouts.add_routes(edit router)
   router.health("/healthz", () => true)
   router.background(() => config.reload_tokens(staff_file, 1s))
@@ -31,7 +35,10 @@ fn main() {
   host = settings.host("HOST") else "127.0.0.1"
   port = settings.port("PORT") else 8080
   staff_file = settings.path("STAFF") else "staff.txt"
-  http_config = http.Config { max_body: 65_536, logged_params: ["ride_id", "lockout_id"] }
+  http_config = http.Config {
+    max_body: 65_536,
+    logged_params: ["ride_id", "vehicle_id", "component_id", "lockout_id"],
+  }
 
   // Check the settings first, since opening the data may upgrade it, and that can't be undone.
   http_config.validate(host)

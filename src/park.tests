@@ -29,6 +29,18 @@ pub fn add_ride(id: Str) {
   expect supervisor().post("/rides", body).status() == 201
 }
 
+pub fn add_vehicle(id: Str, ride: Str) {
+  body = json.object().put("id", id).put("ride", ride).finish()
+  expect supervisor().post("/vehicles", body).status() == 201
+}
+
+// It's due for inspection every 7 days or 100 cycles.
+pub fn add_component(id: Str) {
+  intervals = json.object().put("days", 7).put("cycles", 100)
+  body = json.object().put("id", id).put("kind", "wheel").object("intervals", intervals).finish()
+  expect supervisor().post("/components", body).status() == 201
+}
+
 // Returns the lockout's path.
 pub fn lock_out(by: TestClient, ride: Str) -> Text {
   id = by.post("/rides/{ride}/lockouts", `{"reason":"brakes"}`).text_at("id")

@@ -4,9 +4,12 @@ part of state
 
 pub State is saved_state.Stored {
   fn rules(before: State, after: State, edit tx: Tx) {
-    State { rides, lockouts } = after  // A new table won't compile until it's listed here.
+    // A new table won't compile until it's listed here.
+    State { rides, vehicles, components, lockouts } = after
 
     nothing_removed = rides.all_changes(before.rides, (_, _, ride) => ride is not none)
+      and vehicles.all_changes(before.vehicles, (_, _, vehicle) => vehicle is not none)
+      and components.all_changes(before.components, (_, _, component) => component is not none)
     kept_equipment = tx.keeps_rule("equipment is never removed from the records", nothing_removed)
     proved require kept_equipment
 

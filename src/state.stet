@@ -2,6 +2,7 @@
 part rules
 
 import error
+import json { Json }
 import server/saved_state { Tx }
 import server/store
 import ./access
@@ -23,11 +24,25 @@ pub type Remark = Text
 
 pub data Ride { name: Name }
 
+// A vehicle that's in the workshop has no ride.
+pub data Vehicle { ride: Text? }
+
+pub type IntervalDays = Int where 1 <= it <= 36_500
+pub type IntervalCycles = Int where 1 <= it <= 1_000_000_000_000
+
+// How long an inspection lasts. It runs out at whichever comes first.
+pub data Intervals is Json { days: IntervalDays, cycles: IntervalCycles }
+
+// `cycles` counts the trips of the component's whole life.
+pub data Component { kind: Name, intervals: Intervals, cycles: Size }
+
 // A lockout keeps its ride closed until it has a `removed_at`.
 pub data Lockout { mechanic: Text, reason: Remark, placed_at: Moment, removed_at: Moment? = none }
 
 pub type State {
   pub rides: store.Table<Text, Ride> = store.Table(),
+  pub vehicles: store.Table<Text, Vehicle> = store.Table(),
+  pub components: store.Table<Text, Component> = store.Table(),
   pub lockouts: store.Table<(Text, Text), Lockout> = store.Table(),  // by ride and id
 }
 
@@ -37,4 +52,12 @@ pub const database = saved_state.Database<State>.new()
 
 pub fn State.ride(self, id: Str) -> Ride {
   @rides.get(id) else fail error.not_found("there's no such ride")
+}
+
+pub fn State.vehicle(self, id: Str) -> Vehicle {
+  @vehicles.get(id) else fail error.not_found("there's no such vehicle")
+}
+
+pub fn State.component(self, id: Str) -> Component {
+  @components.get(id) else fail error.not_found("there's no such component")
 }

@@ -13,6 +13,9 @@ const mias_lockout = Lockout { mechanic: "mia", reason: "brakes", placed_at: mor
 fn small_park() -> State {
   var state = State {}
   state.rides.insert("comet", Ride { name: "The Comet" })
+  state.vehicles.insert("car-1", Vehicle { ride: "comet" })
+  intervals = Intervals { days: 7, cycles: 100 }
+  state.components.insert("wheel-1", Component { kind: "wheel", intervals, cycles: 50 })
   state.lockouts.insert(("comet", "1"), mias_lockout)
   state
 }
@@ -27,6 +30,8 @@ fn is_allowed(person: Person, make_edit: fn(edit State)) -> Bool {
 
 test "equipment is never removed from the records" {
   expect not is_allowed(sue, state => state.rides.remove("comet"))
+  expect not is_allowed(sue, state => state.vehicles.remove("car-1"))
+  expect not is_allowed(sue, state => state.components.remove("wheel-1"))
 }
 
 test "a lockout is placed and removed only by its own mechanic" {

@@ -1,0 +1,66 @@
+// Registering components, and setting their inspection intervals.
+import error
+import json { Json }
+import server/http { Created, Reply, Request, Response, SignedIn }
+import server/verbs { Verbs }
+import ./access
+import ./paging { Listing, PageQuery, listing }
+import ./state { database, Component, Intervals, Name, Tag }
+
+pub fn add_routes(edit router: http.Router<Text>) {
+  router.write("POST /components", register)
+  router.write("PUT /components/:component_id/intervals", set_intervals)
+  router.read("GET /components", list)
+  router.read("GET /components/:component_id", show)
+}
+
+data ComponentView { id: Text, kind: Text, intervals: Intervals, cycles: Int }
+ComponentView is Json { writes_null = true }
+
+fn view(id: Str, component: Component) -> ComponentView {
+  Component { kind, intervals, cycles } = component
+  ComponentView { id, kind, intervals, cycles }
+}
+
+type PriorCycles = Int where 0 <= it <= 1_000_000_000_000
+
+// `cycles` is for a component that was in use before the service knew of it.
+data NewComponent is Json { id: Tag, kind: Name, intervals: Intervals, cycles: PriorCycles = 0 }
+
+fn register(caller: SignedIn<Text>, request: Request, new: NewComponent) -> Response {
+  database.write(request, caller, (state, tx) => {
+    access.permit(tx, :register)
+    if state.components.has(new.id) {
+      fail error.conflict("that component is registered", code: "id_taken")
+    }
+
+    component = Component { kind: new.kind, intervals: new.intervals, cycles: new.cycles }
+    state.components.insert(new.id, component)
+    Created(view(new.id, component)).respond()
+  })
+}
+
+fn set_intervals(
+  caller: SignedIn<Text>,
+  request: Request,
+  component_id: Str,
+  intervals: Intervals,
+) -> Response {
+  database.write(request, caller, (state, tx) => {
+    access.permit(tx, :set_intervals)
+    var component = state.component(component_id)
+    component.intervals = intervals
+    state.components.put(component_id, component)
+    http.json_of(200, view(component_id, component))
+  })
+}
+
+fn list(_: SignedIn<Text>, request: Request, query: PageQuery) -> Listing<ComponentView> {
+  database.read(request, state => {
+    listing(state.components.all().page(query.cursor, query.limit, (id, row) => view(id, row)))
+  })
+}
+
+fn show(_: SignedIn<Text>, request: Request, component_id: Str) -> ComponentView {
+  database.read(request, state => view(component_id, state.component(component_id)))
+}
