@@ -5,7 +5,7 @@ import server/http { Created, Reply, Request, Response, SignedIn }
 import server/verbs { Verbs }
 import ./access
 import ./paging { Listing, PageQuery, listing }
-import ./state { database, Component, Intervals, Name, Tag }
+import ./state { database, Component, Intervals, Name, State, Tag }
 
 pub fn add_routes(edit router: http.Router<Text>) {
   router.write("POST /components", register)
@@ -14,12 +14,12 @@ pub fn add_routes(edit router: http.Router<Text>) {
   router.read("GET /components/:component_id", show)
 }
 
-data ComponentView { id: Text, kind: Text, intervals: Intervals, cycles: Int }
+data ComponentView { id: Text, kind: Text, vehicle: Text?, intervals: Intervals, cycles: Int }
 ComponentView is Json { writes_null = true }
 
-fn view(id: Str, component: Component) -> ComponentView {
+fn view(state: State, id: Str, component: Component) -> ComponentView {
   Component { kind, intervals, cycles } = component
-  ComponentView { id, kind, intervals, cycles }
+  ComponentView { id, kind, vehicle: state.vehicle_of(id), intervals, cycles }
 }
 
 type PriorCycles = Int where 0 <= it <= 1_000_000_000_000
@@ -36,7 +36,7 @@ fn register(caller: SignedIn<Text>, request: Request, new: NewComponent) -> Resp
 
     component = Component { kind: new.kind, intervals: new.intervals, cycles: new.cycles }
     state.components.insert(new.id, component)
-    Created(view(new.id, component)).respond()
+    Created(view(state, new.id, component)).respond()
   })
 }
 
@@ -51,16 +51,18 @@ fn set_intervals(
     var component = state.component(component_id)
     component.intervals = intervals
     state.components.put(component_id, component)
-    http.json_of(200, view(component_id, component))
+    http.json_of(200, view(state, component_id, component))
   })
 }
 
 fn list(_: SignedIn<Text>, request: Request, query: PageQuery) -> Listing<ComponentView> {
   database.read(request, state => {
-    listing(state.components.all().page(query.cursor, query.limit, (id, row) => view(id, row)))
+    listing(
+      state.components.all().page(query.cursor, query.limit, (id, row) => view(state, id, row))
+    )
   })
 }
 
 fn show(_: SignedIn<Text>, request: Request, component_id: Str) -> ComponentView {
-  database.read(request, state => view(component_id, state.component(component_id)))
+  database.read(request, state => view(state, component_id, state.component(component_id)))
 }

@@ -10,6 +10,7 @@ import server/http
 import server/saved_state
 import ./components
 import ./lockouts
+import ./moves
 import ./rides
 import ./state { database }
 import ./vehicles
@@ -19,6 +20,7 @@ fn add_routes(edit router: http.Router<Text>, staff_file: Path) {
   rides.add_routes(edit router)
   vehicles.add_routes(edit router)
   components.add_routes(edit router)
+  moves.add_routes(edit router)
   lockouts.add_routes(edit router)
   router.health("/healthz", () => true)
   router.background(() => config.reload_tokens(staff_file, 1s))

@@ -1,6 +1,6 @@
 // What the scenes share: the real server on a simulated machine, and the park's staff.
 import json
-import server/scenarios { TestClient, as_user }
+import server/scenarios { Reply, TestClient, as_user, checkpoint }
 import ./main
 
 pub const staff_file = """
@@ -24,6 +24,9 @@ pub fn mechanic() -> TestClient { person("mia") }
 pub fn other_mechanic() -> TestClient { person("max") }
 pub fn supervisor() -> TestClient { person("sue") }
 
+// The server's time.
+pub fn now() -> Moment { Moment.from_ms(checkpoint().at) }
+
 pub fn add_ride(id: Str) {
   body = json.object().put("id", id).put("name", "The {id}").finish()
   expect supervisor().post("/rides", body).status() == 201
@@ -39,6 +42,13 @@ pub fn add_component(id: Str) {
   intervals = json.object().put("days", 7).put("cycles", 100)
   body = json.object().put("id", id).put("kind", "wheel").object("intervals", intervals).finish()
   expect supervisor().post("/components", body).status() == 201
+}
+
+data MoveRequest { vehicle: Text?, at: Moment? }
+MoveRequest is json.Json { writes_null = true }
+
+pub fn move(component: Str, vehicle: Text?, at: Moment? = none) -> Reply {
+  mechanic().post("/components/{component}/moves", json.encode(MoveRequest { vehicle, at }))
 }
 
 // Returns the lockout's path.

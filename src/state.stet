@@ -36,6 +36,22 @@ pub data Intervals is Json { days: IntervalDays, cycles: IntervalCycles }
 // `cycles` counts the trips of the component's whole life.
 pub data Component { kind: Name, intervals: Intervals, cycles: Size }
 
+// The component was on `vehicle`, or on none, from `at` until a later move took effect. A move that
+// was overridden altogether ends as it begins.
+pub data Move { vehicle: Text?, at: Moment, until: Moment? = none, by: Text, recorded_at: Moment }
+
+pub fn Move.lasts_past(self, moment: Moment) -> Bool {
+  if @until is some(until) { until > max(@at, moment) } else { true }
+}
+
+pub data MoveIndexes { current_of: store.Index<Text> }
+
+pub MoveIndexes is store.Indexes<(Text, Text), Move> {
+  fn add_keys(edit self, key: (Text, Text), move: Move) {
+    if move.until is none { @current_of.add_unique(key.0) }  // A component is in one place.
+  }
+}
+
 // A lockout keeps its ride closed until it has a `removed_at`.
 pub data Lockout { mechanic: Text, reason: Remark, placed_at: Moment, removed_at: Moment? = none }
 
@@ -43,7 +59,10 @@ pub type State {
   pub rides: store.Table<Text, Ride> = store.Table(),
   pub vehicles: store.Table<Text, Vehicle> = store.Table(),
   pub components: store.Table<Text, Component> = store.Table(),
-  pub lockouts: store.Table<(Text, Text), Lockout> = store.Table(),  // by ride and id
+  // by component and id
+  pub moves: store.Table<(Text, Text), Move, store.InMemory, MoveIndexes> = store.Table(),
+  // by ride and id
+  pub lockouts: store.Table<(Text, Text), Lockout> = store.Table(),
 }
 
 pub State is store.Tables
@@ -60,4 +79,9 @@ pub fn State.vehicle(self, id: Str) -> Vehicle {
 
 pub fn State.component(self, id: Str) -> Component {
   @components.get(id) else fail error.not_found("there's no such component")
+}
+
+pub fn State.vehicle_of(self, component_id: Str) -> Text? {
+  (_, move) = try @moves.find(it => it.current_of, component_id)
+  move.vehicle
 }

@@ -9,6 +9,7 @@ const sue = Person { name: "sue", role: 3 }
 
 const morning = Moment.from_seconds(1_800_000_000)
 const mias_lockout = Lockout { mechanic: "mia", reason: "brakes", placed_at: morning }
+const wheel_fitted = Move { vehicle: "car-1", at: morning, by: "mia", recorded_at: morning }
 
 fn small_park() -> State {
   var state = State {}
@@ -16,6 +17,7 @@ fn small_park() -> State {
   state.vehicles.insert("car-1", Vehicle { ride: "comet" })
   intervals = Intervals { days: 7, cycles: 100 }
   state.components.insert("wheel-1", Component { kind: "wheel", intervals, cycles: 50 })
+  state.moves.insert(("wheel-1", "1"), wheel_fitted)
   state.lockouts.insert(("comet", "1"), mias_lockout)
   state
 }
@@ -47,4 +49,18 @@ test "a lockout is placed and removed only by its own mechanic" {
     expect not is_allowed(other, state => state.lockouts.put(("comet", "2"), mias_lockout))
     expect not is_allowed(other, state => state.lockouts.remove(("comet", "1")))
   }
+}
+
+test "only mechanics record moves, which stay on record" {
+  key = ("wheel-1", "1")
+  ended = Move { ..wheel_fitted, until: morning + 1h }
+  expect is_allowed(mia, state => state.moves.put(key, ended))
+  expect not is_allowed(sue, state => state.moves.put(key, ended))
+  expect not is_allowed(sue, state => state.moves.put(("wheel-1", "2"), Move {
+    ..ended,
+    by: "sue",
+  }))
+
+  expect not is_allowed(mia, state => state.moves.put(key, Move { ..ended, vehicle: none }))
+  expect not is_allowed(mia, state => state.moves.remove(key))
 }

@@ -1,0 +1,57 @@
+import server/scenarios { wait }
+import ./park {
+  add_component, add_ride, add_vehicle, mechanic, move, now, operator, supervisor, with_server,
+}
+
+with scenarios
+
+fn with_two_cars(scene: fn()) {
+  with_server(() => {
+    add_ride("comet")
+    for car in ["car-1", "car-2"] { add_vehicle(car, "comet") }
+    add_component("wheel-1")
+    scene()
+  })
+}
+
+fn place_of_wheel() -> Text { operator().get("/components/wheel-1").json_at("vehicle") }
+
+test "a mechanic fits a component, moves it and takes it off" {
+  with_two_cars(() => {
+    expect place_of_wheel() == "null"
+    for car in ["car-1", "car-2"] {
+      expect move("wheel-1", car).status() == 201
+      expect place_of_wheel() == json.quote(car)
+    }
+
+    expect move("wheel-1", none).status() == 201
+    expect place_of_wheel() == "null"
+    expect operator().get("/components/wheel-1/moves").int_at("items.size") == 3
+  })
+}
+
+test "a move that makes no sense is refused" {
+  with_two_cars(() => {
+    expect supervisor().post("/components/wheel-1/moves", `{"vehicle":"car-1"}`).status() == 403
+    expect mechanic().post("/components/wheel-1/moves", `{}`).status() == 400
+    expect move("wheel-2", "car-1").status() == 404
+    expect move("wheel-1", "car-3").status() == 404
+    expect move("wheel-1", "car-1", at: now() + 1h).text_at("error") == "in_future"
+    expect move("wheel-1", none).text_at("error") == "already_there"
+  })
+}
+
+test "a backdated move overrides what was recorded for the time since" {
+  with_two_cars(() => {
+    start = now()
+    expect move("wheel-1", "car-1").status() == 201
+    wait(2h)
+    expect move("wheel-1", none).status() == 201
+    expect move("wheel-1", "car-2", at: start + 1h).status() == 201
+
+    moves = operator().get("/components/wheel-1/moves")
+    expect place_of_wheel() == `"car-2"` and moves.json_at("items.0.until") == "null"
+    expect moves.text_at("items.1.until") == moves.text_at("items.1.at")
+    expect moves.text_at("items.2.until") == moves.text_at("items.0.at")
+  })
+}
