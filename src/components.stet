@@ -4,8 +4,9 @@ import json { Json }
 import server/http { Created, Reply, Request, Response, SignedIn }
 import server/verbs { Verbs }
 import ./access
+import ./faults { Fault, faults_of }
 import ./paging { Listing, PageQuery, listing }
-import ./state { database, Component, Intervals, Name, State, Tag }
+import ./state { database, Component, Intervals, LastInspection, Name, State, Tag }
 
 pub fn add_routes(edit router: http.Router<Text>) {
   router.write("POST /components", register)
@@ -14,12 +15,23 @@ pub fn add_routes(edit router: http.Router<Text>) {
   router.read("GET /components/:component_id", show)
 }
 
-data ComponentView { id: Text, kind: Text, vehicle: Text?, intervals: Intervals, cycles: Int }
+data ComponentView {
+  id: Text,
+  kind: Text,
+  vehicle: Text?,
+  intervals: Intervals,
+  cycles: Int,
+  last_inspection: LastInspection?,
+  faults: List<Fault>,
+}
+
 ComponentView is Json { writes_null = true }
 
-fn view(state: State, id: Str, component: Component) -> ComponentView {
-  Component { kind, intervals, cycles } = component
-  ComponentView { id, kind, vehicle: state.vehicle_of(id), intervals, cycles }
+fn view(state: State, id: Str, component: Component, now: Moment) -> ComponentView {
+  Component { kind, intervals, cycles, last_inspection } = component
+  vehicle = state.vehicle_of(id)
+  faults = faults_of(component, now)
+  ComponentView { id, kind, vehicle, intervals, cycles, last_inspection, faults }
 }
 
 type PriorCycles = Int where 0 <= it <= 1_000_000_000_000
@@ -36,7 +48,7 @@ fn register(caller: SignedIn<Text>, request: Request, new: NewComponent) -> Resp
 
     component = Component { kind: new.kind, intervals: new.intervals, cycles: new.cycles }
     state.components.insert(new.id, component)
-    Created(view(state, new.id, component)).respond()
+    Created(view(state, new.id, component, tx.now)).respond()
   })
 }
 
@@ -51,18 +63,19 @@ fn set_intervals(
     var component = state.component(component_id)
     component.intervals = intervals
     state.components.put(component_id, component)
-    http.json_of(200, view(state, component_id, component))
+    http.json_of(200, view(state, component_id, component, tx.now))
   })
 }
 
 fn list(_: SignedIn<Text>, request: Request, query: PageQuery) -> Listing<ComponentView> {
+  now = Clock.now()
   database.read(request, state => {
-    listing(
-      state.components.all().page(query.cursor, query.limit, (id, row) => view(state, id, row))
-    )
+    components = state.components.all()
+    listing(components.page(query.cursor, query.limit, (id, row) => view(state, id, row, now)))
   })
 }
 
 fn show(_: SignedIn<Text>, request: Request, component_id: Str) -> ComponentView {
-  database.read(request, state => view(state, component_id, state.component(component_id)))
+  now = Clock.now()
+  database.read(request, state => view(state, component_id, state.component(component_id), now))
 }

@@ -8,7 +8,9 @@ import server/auth
 import server/config
 import server/http
 import server/saved_state
+import server/saved_state_disk
 import ./components
+import ./inspections
 import ./lockouts
 import ./moves
 import ./rides
@@ -21,6 +23,7 @@ fn add_routes(edit router: http.Router<Text>, staff_file: Path) {
   vehicles.add_routes(edit router)
   components.add_routes(edit router)
   moves.add_routes(edit router)
+  inspections.add_routes(edit router)
   lockouts.add_routes(edit router)
   router.health("/healthz", () => true)
   router.background(() => config.reload_tokens(staff_file, 1s))
@@ -45,7 +48,7 @@ fn main() {
   // Check the settings first, since opening the data may upgrade it, and that can't be undone.
   http_config.validate(host)
   var staff = config.LiveTokensState.new(config.tokens_from_file(staff_file))
-  with config.LiveTokens = edit staff, saved_state.Store = database.open() {
+  with config.LiveTokens = edit staff, saved_state.Store = saved_state_disk.open(database) {
     cores.each(config.core_count(port), _ => {
       http.serve(
         host,

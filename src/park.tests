@@ -51,6 +51,17 @@ pub fn move(component: Str, vehicle: Text?, at: Moment? = none) -> Reply {
   mechanic().post("/components/{component}/moves", json.encode(MoveRequest { vehicle, at }))
 }
 
+// Returns the inspection's path.
+pub fn inspect(component: Str, outcome: Str) -> Text {
+  body = json.object().put("outcome", outcome).finish()
+  id = mechanic().post("/components/{component}/inspections", body).text_at("id")
+  "/components/{component}/inspections/{id}"
+}
+
+pub fn faults(component: Str) -> Text {
+  operator().get("/components/{component}").json_at("faults")
+}
+
 // Returns the lockout's path.
 pub fn lock_out(by: TestClient, ride: Str) -> Text {
   id = by.post("/rides/{ride}/lockouts", `{"reason":"brakes"}`).text_at("id")

@@ -5,7 +5,7 @@ part of state
 pub State is saved_state.Stored {
   fn rules(before: State, after: State, edit tx: Tx) {
     // A new table won't compile until it's listed here.
-    State { rides, vehicles, components, moves, lockouts } = after
+    State { rides, vehicles, components, moves, inspections, lockouts } = after
 
     nothing_removed = rides.all_changes(before.rides, (_, _, ride) => ride is not none)
       and vehicles.all_changes(before.vehicles, (_, _, vehicle) => vehicle is not none)
@@ -22,6 +22,32 @@ pub State is saved_state.Stored {
 
     kept_moves = tx.keeps_rule("only mechanics record moves, which stay on record", moves_stay)
     proved require kept_moves
+
+    inspections_stay = inspections.all_changes(before.inspections, (_, was, now) => {
+      was is none
+        and now is some(made)
+        and made.by == tx.user_id
+        and made.at == tx.now
+        and access.may(tx, :inspect)
+    })
+
+    kept_inspections =
+      tx.keeps_rule("only mechanics record inspections, which stay on record", inspections_stay)
+    proved require kept_inspections
+
+    only_by_inspection = components.all_changes(before.components, (id, was, now) => {
+      last = now?.last_inspection else return true
+      if was?.last_inspection is some(earlier) and earlier.is_same_as(last) { return true }
+      not before.inspections.has((id, last.id))
+        and inspections.get((id, last.id)) is some(made)
+        and last == LastInspection { id: last.id, outcome: made.outcome, at: made.at }
+    })
+
+    kept_standing = tx.keeps_rule(
+      "only a new inspection clears a failure or renews a component",
+      only_by_inspection,
+    )
+    proved require kept_standing
 
     only_own_lockouts = lockouts.all_changes(before.lockouts, (_, was, now) => match (was, now) {
       (_, none) => false

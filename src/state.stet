@@ -33,8 +33,24 @@ pub type IntervalCycles = Int where 1 <= it <= 1_000_000_000_000
 // How long an inspection lasts. It runs out at whichever comes first.
 pub data Intervals is Json { days: IntervalDays, cycles: IntervalCycles }
 
-// `cycles` counts the trips of the component's whole life.
-pub data Component { kind: Name, intervals: Intervals, cycles: Size }
+pub type Outcome = passed | failed
+pub Outcome is Json
+
+pub data Inspection { outcome: Outcome, note: Remark?, by: Text, at: Moment }
+
+// What a clearance needs of a component's last inspection, so that it reads no history.
+pub data LastInspection is Json { id: Text, outcome: Outcome, at: Moment, cycles_since: Size = 0 }
+
+fn LastInspection.is_same_as(self, other: LastInspection) -> Bool {
+  @id == other.id and @outcome == other.outcome and @at == other.at
+}
+
+pub data Component {
+  kind: Name,
+  intervals: Intervals,
+  cycles: Size,  // over its whole life
+  last_inspection: LastInspection? = none,
+}
 
 // The component was on `vehicle`, or on none, from `at` until a later move took effect. A move that
 // was overridden altogether ends as it begins.
@@ -61,6 +77,8 @@ pub type State {
   pub components: store.Table<Text, Component> = store.Table(),
   // by component and id
   pub moves: store.Table<(Text, Text), Move, store.InMemory, MoveIndexes> = store.Table(),
+  // by component and id
+  pub inspections: store.Table<(Text, Text), Inspection, store.OnDisk> = store.Table(),
   // by ride and id
   pub lockouts: store.Table<(Text, Text), Lockout> = store.Table(),
 }

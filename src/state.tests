@@ -10,6 +10,7 @@ const sue = Person { name: "sue", role: 3 }
 const morning = Moment.from_seconds(1_800_000_000)
 const mias_lockout = Lockout { mechanic: "mia", reason: "brakes", placed_at: morning }
 const wheel_fitted = Move { vehicle: "car-1", at: morning, by: "mia", recorded_at: morning }
+const wheel_failed = Inspection { outcome: :failed, note: none, by: "mia", at: morning }
 
 fn small_park() -> State {
   var state = State {}
@@ -18,8 +19,19 @@ fn small_park() -> State {
   intervals = Intervals { days: 7, cycles: 100 }
   state.components.insert("wheel-1", Component { kind: "wheel", intervals, cycles: 50 })
   state.moves.insert(("wheel-1", "1"), wheel_fitted)
+  add_inspection(edit state, "1", wheel_failed)
   state.lockouts.insert(("comet", "1"), mias_lockout)
   state
+}
+
+fn set_last_inspection(edit state: State, id: Str, outcome: Outcome, at: Moment) {
+  last = LastInspection { id, outcome, at }
+  expect state.components.update("wheel-1", wheel => { wheel.last_inspection = last })
+}
+
+fn add_inspection(edit state: State, id: Str, inspection: Inspection) {
+  state.inspections.put(("wheel-1", id), inspection)
+  set_last_inspection(edit state, id, inspection.outcome, inspection.at)
 }
 
 fn is_allowed(person: Person, make_edit: fn(edit State)) -> Bool {
@@ -63,4 +75,22 @@ test "only mechanics record moves, which stay on record" {
 
   expect not is_allowed(mia, state => state.moves.put(key, Move { ..ended, vehicle: none }))
   expect not is_allowed(mia, state => state.moves.remove(key))
+}
+
+test "only mechanics record inspections, which stay on record" {
+  passed = Inspection { ..wheel_failed, outcome: :passed, at: morning + 1h }
+  expect is_allowed(mia, state => add_inspection(edit state, "2", passed))
+  expect not is_allowed(sue, state => add_inspection(edit state, "2", Inspection {
+    ..passed,
+    by: "sue",
+  }))
+
+  expect not is_allowed(mia, state => state.inspections.put(("wheel-1", "1"), passed))
+  expect not is_allowed(mia, state => state.inspections.remove(("wheel-1", "1")))
+}
+
+test "only a new inspection clears a failure or renews a component" {
+  expect not is_allowed(mia, state => set_last_inspection(edit state, "1", :passed, morning))
+  expect not is_allowed(mia, state => set_last_inspection(edit state, "1", :failed, morning + 1h))
+  expect not is_allowed(mia, state => set_last_inspection(edit state, "2", :passed, morning + 1h))
 }

@@ -1,0 +1,55 @@
+// Recording inspections. Each one takes effect when it's recorded.
+import json { Json }
+import server/http { Created, Reply, Request, Response, SignedIn }
+import server/verbs { Verbs }
+import ./access
+import ./paging { Listing, PageQuery, listing }
+import ./state { database, Inspection, LastInspection, Outcome, Remark }
+
+pub fn add_routes(edit router: http.Router<Text>) {
+  router.write("POST /components/:component_id/inspections", record)
+  router.read("GET /components/:component_id/inspections", list)
+}
+
+data NewInspection is Json { outcome: Outcome, note: Remark? = none }
+
+data InspectionView { id: Text, outcome: Outcome, note: Text?, by: Text, at: Moment }
+InspectionView is Json { writes_null = true }
+
+fn view(id: Str, inspection: Inspection) -> InspectionView {
+  Inspection { outcome, note, by, at } = inspection
+  InspectionView { id, outcome, note, by, at }
+}
+
+fn record(
+  caller: SignedIn<Text>,
+  request: Request,
+  component_id: Str,
+  new: NewInspection,
+) -> Response {
+  database.write(request, caller, (state, tx) => {
+    access.permit(tx, :inspect)
+    var component = state.component(component_id)
+    if new.outcome is :failed { tx.allow_when_full() }  // The ride has to close.
+
+    id = tx.new_id()
+    inspection = Inspection { outcome: new.outcome, note: new.note, by: tx.user_id, at: tx.now }
+    state.inspections.insert((component_id, id), inspection)
+    component.last_inspection = LastInspection { id, outcome: new.outcome, at: tx.now }
+    state.components.put(component_id, component)
+    Created(view(id, inspection)).respond()
+  })
+}
+
+fn list(
+  _: SignedIn<Text>,
+  request: Request,
+  component_id: Str,
+  query: PageQuery,
+) -> Listing<InspectionView> {
+  database.read(request, state => {
+    _ = state.component(component_id)
+    newest_first = state.inspections.all().under(component_id).reversed()
+    listing(newest_first.page(query.cursor, query.limit, ((_, id), row) => view(id, row)))
+  })
+}
