@@ -6,7 +6,7 @@ import server/verbs { Verbs }
 import ./access
 import ./faults { Fault, faults_of }
 import ./paging { Listing, PageQuery, listing }
-import ./state { database, Component, Intervals, LastInspection, Name, State, Tag }
+import ./state { database, Component, Intervals, LastInspection, Name, read_now, State, Tag }
 
 pub fn add_routes(edit router: http.Router<Text>) {
   router.write("POST /components", register)
@@ -68,14 +68,12 @@ fn set_intervals(
 }
 
 fn list(_: SignedIn<Text>, request: Request, query: PageQuery) -> Listing<ComponentView> {
-  now = Clock.now()
-  database.read(request, state => {
+  read_now(request, (state, now) => {
     components = state.components.all()
     listing(components.page(query.cursor, query.limit, (id, row) => view(state, id, row, now)))
   })
 }
 
 fn show(_: SignedIn<Text>, request: Request, component_id: Str) -> ComponentView {
-  now = Clock.now()
-  database.read(request, state => view(state, component_id, state.component(component_id), now))
+  read_now(request, (state, now) => view(state, component_id, state.component(component_id), now))
 }

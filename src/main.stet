@@ -9,6 +9,7 @@ import server/config
 import server/http
 import server/saved_state
 import server/saved_state_disk
+import ./clearance
 import ./components
 import ./inspections
 import ./lockouts
@@ -25,6 +26,7 @@ fn add_routes(edit router: http.Router<Text>, staff_file: Path) {
   moves.add_routes(edit router)
   inspections.add_routes(edit router)
   lockouts.add_routes(edit router)
+  clearance.add_routes(edit router)
   router.health("/healthz", () => true)
   router.background(() => config.reload_tokens(staff_file, 1s))
 }

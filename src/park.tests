@@ -67,3 +67,21 @@ pub fn lock_out(by: TestClient, ride: Str) -> Text {
   id = by.post("/rides/{ride}/lockouts", `{"reason":"brakes"}`).text_at("id")
   "/rides/{ride}/lockouts/{id}"
 }
+
+pub fn clearance(ride: Str) -> Reply { operator().get("/rides/{ride}/clearance") }
+pub fn may_open(ride: Str) -> Bool { clearance(ride).json_at("may_open") == "true" }
+
+// The ride "comet" has wheel-1 on car-1 and wheel-2 on car-2, which have just passed inspection.
+pub fn with_comet(scene: fn()) {
+  with_server(() => {
+    add_ride("comet")
+    for n in 1..=2 {
+      add_vehicle("car-{n}", "comet")
+      add_component("wheel-{n}")
+      expect move("wheel-{n}", "car-{n}").status() == 201
+      _ = inspect("wheel-{n}", "passed")
+    }
+
+    scene()
+  })
+}

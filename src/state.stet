@@ -3,6 +3,7 @@ part rules
 
 import error
 import json { Json }
+import server/http
 import server/saved_state { Tx }
 import server/store
 import ./access
@@ -26,6 +27,14 @@ pub data Ride { name: Name }
 
 // A vehicle that's in the workshop has no ride.
 pub data Vehicle { ride: Text? }
+
+pub data VehicleIndexes { ride: store.Index<Text> }
+
+pub VehicleIndexes is store.Indexes<Text, Vehicle> {
+  fn add_keys(edit self, _id: Text, vehicle: Vehicle) {
+    if vehicle.ride is some(ride_id) { @ride.add(ride_id) }
+  }
+}
 
 pub type IntervalDays = Int where 1 <= it <= 36_500
 pub type IntervalCycles = Int where 1 <= it <= 1_000_000_000_000
@@ -60,32 +69,54 @@ pub fn Move.lasts_past(self, moment: Moment) -> Bool {
   if @until is some(until) { until > max(@at, moment) } else { true }
 }
 
-pub data MoveIndexes { current_of: store.Index<Text> }
+pub data MoveIndexes {
+  current_of: store.Index<Text>,  // by component
+  current_on: store.Index<Text>,  // by vehicle
+}
 
 pub MoveIndexes is store.Indexes<(Text, Text), Move> {
   fn add_keys(edit self, key: (Text, Text), move: Move) {
     if move.until is none { @current_of.add_unique(key.0) }  // A component is in one place.
+    if move.until is none and move.vehicle is some(vehicle_id) { @current_on.add(vehicle_id) }
   }
 }
 
 // A lockout keeps its ride closed until it has a `removed_at`.
 pub data Lockout { mechanic: Text, reason: Remark, placed_at: Moment, removed_at: Moment? = none }
 
+pub data LockoutIndexes { standing_on: store.Index<Text> }  // by ride
+
+pub LockoutIndexes is store.Indexes<(Text, Text), Lockout> {
+  fn add_keys(edit self, key: (Text, Text), lockout: Lockout) {
+    if lockout.removed_at is none { @standing_on.add(key.0) }
+  }
+}
+
 pub type State {
   pub rides: store.Table<Text, Ride> = store.Table(),
-  pub vehicles: store.Table<Text, Vehicle> = store.Table(),
+  pub vehicles: store.Table<Text, Vehicle, store.InMemory, VehicleIndexes> = store.Table(),
   pub components: store.Table<Text, Component> = store.Table(),
   // by component and id
   pub moves: store.Table<(Text, Text), Move, store.InMemory, MoveIndexes> = store.Table(),
   // by component and id
   pub inspections: store.Table<(Text, Text), Inspection, store.OnDisk> = store.Table(),
   // by ride and id
-  pub lockouts: store.Table<(Text, Text), Lockout> = store.Table(),
+  pub lockouts: store.Table<(Text, Text), Lockout, store.InMemory, LockoutIndexes> = store.Table(),
 }
 
 pub State is store.Tables
 
 pub const database = saved_state.Database<State>.new()
+
+// Like `database.read`, with the time. That's read second, so that nothing in the state is newer.
+pub fn read_now<T: Copy + Owned>(
+  request: http.Request,
+  f: pure fn(State, Moment) -> T fails error.Error,
+) -> T {
+  snapshot = database.state()
+  now = Clock.now()
+  saved_state.read(request, snapshot, state => f(state, now))
+}
 
 pub fn State.ride(self, id: Str) -> Ride {
   @rides.get(id) else fail error.not_found("there's no such ride")

@@ -1,0 +1,147 @@
+// Whether a ride may open, and if not, every reason why.
+import json { Json }
+import server/http { Request, SignedIn }
+import server/verbs { Verbs }
+import ./faults { Fault, faults_of, has_fault, is_fit_to_run }
+import ./state { read_now, State }
+
+pub fn add_routes(edit router: http.Router<Text>) {
+  router.read("GET /rides/:ride_id/clearance", show)
+}
+
+fn show(_: SignedIn<Text>, request: Request, ride_id: Str) -> Clearance {
+  read_now(request, (state, now) => {
+    _ = state.ride(ride_id)
+    decide(state, ride_id, now)
+  })
+}
+
+data Clearance is Json {
+  ride: Text,
+  may_open: Bool,
+  checked_at: Moment,
+  components_checked: Int,
+  lockouts: List<StandingLockout>,
+  faulty_components: List<FaultyComponent>,
+}
+
+data StandingLockout { id: Text, mechanic: Text, reason: Text, placed_at: Moment }
+data FaultyComponent { id: Text, kind: Text, vehicle: Text, faults: List<Fault> }
+data Fitted { component: Text, vehicle: Text }
+
+fn decide(state: State, ride_id: Str, now: Moment) -> Clearance {
+  // Nobody is put at risk.
+  claim if result.may_open {
+    every id: Text { not is_standing(state, ride_id, id) }
+  }
+
+  claim if result.may_open {
+    every id: Text {
+      if is_on_ride(state, id, ride_id) {
+        state.components.row(id) is some(component) and is_fit_to_run(component, now)
+      }
+    }
+  }
+
+  // A refusal has a cause, names every cause, and names nothing else.
+  claim result.may_open == (result.lockouts.is_empty() and result.faulty_components.is_empty())
+  claim every id: Text {
+    result.lockouts.any(named => named.id == id) == is_standing(state, ride_id, id)
+  }
+
+  claim every id: Text, fault: Fault {
+    result.faulty_components.any(named => named.id == id and named.faults.has(fault))
+      == (is_on_ride(state, id, ride_id)
+        and state.components.row(id) is some(component)
+        and has_fault(component, now, fault))
+  }
+
+  claim every named in result.faulty_components { not named.faults.is_empty() }
+
+  lockouts = standing_lockouts(state, ride_id)
+  fitted = fitted_to_ride(state, ride_id)
+  faulty_components = fitted.filter_map(each => as_faulty(state, each, now))
+  Clearance {
+    ride: ride_id,
+    may_open: lockouts.is_empty() and faulty_components.is_empty(),
+    checked_at: now,
+    components_checked: fitted.size,
+    lockouts,
+    faulty_components,
+  }
+}
+
+fn standing_lockouts(state: State, ride_id: Str) -> List<StandingLockout> {
+  claim every id: Text {
+    result.any(named => named.id == id) == is_standing(state, ride_id, id)
+  }
+
+  state.lockouts.all_with_key(it => it.standing_on, ride_id).to_list().map((((_, id), held)) => {
+    StandingLockout { id, mechanic: held.mechanic, reason: held.reason, placed_at: held.placed_at }
+  })
+}
+
+fn fitted_to_ride(state: State, ride_id: Str) -> List<Fitted> {
+  claim every id: Text {
+    result.any(each => each.component == id) == is_on_ride(state, id, ride_id)
+  }
+
+  var fitted = List<Fitted>()
+  vehicles = vehicles_on(state, ride_id)
+  for done, vehicle in vehicles {
+    invariant every id: Text {
+      fitted.any(each => each.component == id)
+        == vehicles[..done].any(earlier => is_on_vehicle(state, id, earlier))
+    }
+
+    fitted.append(fitted_to_vehicle(state, vehicle))
+  }
+
+  fitted
+}
+
+fn vehicles_on(state: State, ride_id: Str) -> List<Text> {
+  claim every id: Text { result.has(id) == is_vehicle_of(state, id, ride_id) }
+
+  state.vehicles.all_with_key(it => it.ride, ride_id).keys()
+}
+
+fn fitted_to_vehicle(state: State, vehicle: Str) -> List<Fitted> {
+  claim every id: Text {
+    result.any(each => each.component == id) == is_on_vehicle(state, id, vehicle)
+  }
+
+  current_moves = state.moves.all_with_key(it => it.current_on, vehicle).keys()
+  current_moves.map(((component, _)) => Fitted { component, vehicle })
+}
+
+fn as_faulty(state: State, fitted: Fitted, now: Moment) -> FaultyComponent? {
+  component = state.components.get(fitted.component) else panic("components are never removed")
+  faults = faults_of(component, now)
+  if faults.is_empty() { return none }
+  FaultyComponent { id: fitted.component, kind: component.kind, vehicle: fitted.vehicle, faults }
+}
+
+// The terms of the claims above. They read the rows themselves, and no index.
+
+spec fn is_standing(state: State, ride_id: Str, lockout_id: Str) -> Bool {
+  state.lockouts.row((ride_id, lockout_id)) is some(lockout) and lockout.removed_at is none
+}
+
+spec fn is_on_ride(state: State, component_id: Str, ride_id: Str) -> Bool {
+  any vehicle_id: Text {
+    is_vehicle_of(state, vehicle_id, ride_id) and is_on_vehicle(state, component_id, vehicle_id)
+  }
+}
+
+spec fn is_vehicle_of(state: State, vehicle_id: Str, ride_id: Str) -> Bool {
+  state.vehicles.row(vehicle_id) is some(vehicle) and vehicle.ride == ride_id
+}
+
+spec fn is_on_vehicle(state: State, component_id: Str, vehicle_id: Str) -> Bool {
+  any move_id: Text {
+    state.moves.row((component_id, move_id)) is some(move)
+      and move.until is none
+      and move.vehicle == vehicle_id
+  }
+}
