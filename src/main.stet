@@ -16,6 +16,7 @@ import ./lockouts
 import ./moves
 import ./rides
 import ./state { database }
+import ./trips
 import ./vehicles
 
 fn add_routes(edit router: http.Router<Text>, staff_file: Path) {
@@ -25,6 +26,7 @@ fn add_routes(edit router: http.Router<Text>, staff_file: Path) {
   components.add_routes(edit router)
   moves.add_routes(edit router)
   inspections.add_routes(edit router)
+  trips.add_routes(edit router)
   lockouts.add_routes(edit router)
   clearance.add_routes(edit router)
   router.health("/healthz", () => true)

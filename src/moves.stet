@@ -51,6 +51,7 @@ fn record(caller: SignedIn<Text>, request: Request, component_id: Str, new: NewM
 
     id = tx.new_id()
     move = Move { vehicle, at, by: tx.user_id, recorded_at: tx.now }
+    check_no_trips_since(state, vehicle, at)
     end_earlier_moves(edit state, component_id, at)
     state.moves.insert((component_id, id), move)
     Created(view(id, move)).respond()
@@ -60,11 +61,24 @@ fn record(caller: SignedIn<Text>, request: Request, component_id: Str, new: NewM
 // A new move says where the component has been ever since `at`, whatever was recorded before.
 fn end_earlier_moves(edit state: State, component_id: Str, at: Moment) {
   for key in state.moves.all().under(component_id).keys() {
-    var earlier = state.moves.get(key) else panic("the key was just listed")
+    var earlier = state.listed_move(key)
     if not earlier.lasts_past(at) { continue }
 
+    check_no_trips_since(state, earlier.vehicle, at)
     earlier.until = max(earlier.at, at)
     state.moves.put(key, earlier)
+  }
+}
+
+// Such trips were counted for the components that were thought to be fitted at the time.
+fn check_no_trips_since(state: State, vehicle: Text?, at: Moment) {
+  vehicle_id = vehicle else return
+  since = state.trips.all_by(it => it.ended).under(vehicle_id).after((vehicle_id, at))
+  if since.limit(1).count() > 0 {
+    fail error.conflict(
+      "a vehicle that this affects has trips logged after {at}",
+      code: "trips_logged_since",
+    )
   }
 }
 

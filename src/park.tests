@@ -1,6 +1,6 @@
 // What the scenes share: the real server on a simulated machine, and the park's staff.
 import json
-import server/scenarios { Reply, TestClient, as_user, checkpoint }
+import server/scenarios { Reply, TestClient, as_user, checkpoint, move_clock }
 import ./main
 
 pub const staff_file = """
@@ -61,6 +61,21 @@ pub fn inspect(component: Str, outcome: Str) -> Text {
 pub fn faults(component: Str) -> Text {
   operator().get("/components/{component}").json_at("faults")
 }
+
+data TripsRequest is json.Json { count: Int, from: Moment, to: Moment? }
+
+pub fn log_trips(vehicle: Str, count: Int, from: Moment, to: Moment? = none) -> Reply {
+  operator().post("/vehicles/{vehicle}/cycles", json.encode(TripsRequest { count, from, to }))
+}
+
+// Lets an hour pass, logs the trips that were made in it, and returns the entry's path.
+pub fn run_for_an_hour(vehicle: Str, count: Int) -> Text {
+  from = now()
+  move_clock(1h)
+  "/vehicles/{vehicle}/cycles/{log_trips(vehicle, count, from).text_at("id")}"
+}
+
+pub fn cycles(component: Str) -> Int { operator().get("/components/{component}").int_at("cycles") }
 
 // Returns the lockout's path.
 pub fn lock_out(by: TestClient, ride: Str) -> Text {

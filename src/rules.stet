@@ -5,7 +5,7 @@ part of state
 pub State is saved_state.Stored {
   fn rules(before: State, after: State, edit tx: Tx) {
     // A new table won't compile until it's listed here.
-    State { rides, vehicles, components, moves, inspections, lockouts } = after
+    State { rides, vehicles, components, moves, inspections, trips, lockouts } = after
 
     nothing_removed = rides.all_changes(before.rides, (_, _, ride) => ride is not none)
       and vehicles.all_changes(before.vehicles, (_, _, vehicle) => vehicle is not none)
@@ -48,6 +48,29 @@ pub State is saved_state.Stored {
       only_by_inspection,
     )
     proved require kept_standing
+
+    trips_stay = trips.all_changes(before.trips, (_, was, now) => {
+      was is none
+        and now is some(logged)
+        and logged.by == tx.user_id
+        and access.may(tx, :log_cycles)
+    })
+
+    kept_trips = tx.keeps_rule("only operators log trips, which stay on record", trips_stay)
+    proved require kept_trips
+
+    // counting.stet's claims say by how much.
+    has_same_trips = trips.all_changes(before.trips, (_, _, _) => false)
+    counts_stay = components.all_changes(before.components, (id, was, now) => {
+      (some(earlier), some(later)) = (was, now) else return true
+      if earlier.cycles != later.cycles { return false }
+      last = later.last_inspection else return true
+      earlier.last_inspection == last or not before.inspections.has((id, last.id))
+    })
+
+    kept_counts =
+      tx.keeps_rule("only trips change a component's counts", counts_stay or not has_same_trips)
+    proved require kept_counts
 
     only_own_lockouts = lockouts.all_changes(before.lockouts, (_, was, now) => match (was, now) {
       (_, none) => false

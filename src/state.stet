@@ -69,15 +69,48 @@ pub fn Move.lasts_past(self, moment: Moment) -> Bool {
   if @until is some(until) { until > max(@at, moment) } else { true }
 }
 
+pub fn Move.covers(self, trips: Trips) -> Bool {
+  @vehicle == trips.vehicle
+    and @at <= trips.span.from
+    and (@until else trips.span.to) >= trips.span.to
+}
+
 pub data MoveIndexes {
-  current_of: store.Index<Text>,  // by component
-  current_on: store.Index<Text>,  // by vehicle
+  current_of: store.Index<Text>,          // by component
+  current_on: store.Index<Text>,          // by vehicle
+  ended_on: store.Index<(Text, Moment)>,  // by vehicle and `until`
 }
 
 pub MoveIndexes is store.Indexes<(Text, Text), Move> {
   fn add_keys(edit self, key: (Text, Text), move: Move) {
     if move.until is none { @current_of.add_unique(key.0) }  // A component is in one place.
-    if move.until is none and move.vehicle is some(vehicle_id) { @current_on.add(vehicle_id) }
+    vehicle_id = move.vehicle else return
+    if move.until is some(until) {
+      @ended_on.add((vehicle_id, until))
+    } else {
+      @current_on.add(vehicle_id)
+    }
+  }
+}
+
+pub type TripCount = Int where 1 <= it <= 1_000_000
+pub data Span { from: Moment, to: Moment } where from < to
+
+// One entry in the log: the vehicle completed `count` trips within `span`.
+pub data Trips { vehicle: Text, count: TripCount, span: Span, by: Text, logged_at: Moment }
+
+// Whether any of the trips may have come after an inspection that was recorded before they were.
+// If the clock has been set back since, their times can't rule that out.
+pub fn Trips.may_follow(self, inspection: LastInspection) -> Bool {
+  @span.to > inspection.at or @logged_at < inspection.at
+}
+
+pub data TripsIndexes { vehicle: store.Index<Text>, ended: store.Index<(Text, Moment)> }
+
+pub TripsIndexes is store.Indexes<Text, Trips> {
+  fn add_keys(edit self, _id: Text, trips: Trips) {
+    @vehicle.add(trips.vehicle)
+    @ended.add((trips.vehicle, trips.span.to))
   }
 }
 
@@ -100,6 +133,7 @@ pub type State {
   pub moves: store.Table<(Text, Text), Move, store.InMemory, MoveIndexes> = store.Table(),
   // by component and id
   pub inspections: store.Table<(Text, Text), Inspection, store.OnDisk> = store.Table(),
+  pub trips: store.Table<Text, Trips, store.OnDisk, TripsIndexes> = store.Table(),
   // by ride and id
   pub lockouts: store.Table<(Text, Text), Lockout, store.InMemory, LockoutIndexes> = store.Table(),
 }
@@ -128,6 +162,10 @@ pub fn State.vehicle(self, id: Str) -> Vehicle {
 
 pub fn State.component(self, id: Str) -> Component {
   @components.get(id) else fail error.not_found("there's no such component")
+}
+
+pub fn State.listed_move(self, key: (Text, Text)) -> Move {
+  @moves.get(key) else panic("the key came from this table")
 }
 
 pub fn State.vehicle_of(self, component_id: Str) -> Text? {

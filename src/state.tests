@@ -3,6 +3,7 @@
 
 type Person { name: Text, role: Int }
 
+const olive = Person { name: "olive", role: 1 }
 const mia = Person { name: "mia", role: 2 }
 const max_the_mechanic = Person { name: "max", role: 2 }
 const sue = Person { name: "sue", role: 3 }
@@ -20,6 +21,7 @@ fn small_park() -> State {
   state.components.insert("wheel-1", Component { kind: "wheel", intervals, cycles: 50 })
   state.moves.insert(("wheel-1", "1"), wheel_fitted)
   add_inspection(edit state, "1", wheel_failed)
+  add_trips(edit state, "1", "olive")
   state.lockouts.insert(("comet", "1"), mias_lockout)
   state
 }
@@ -93,4 +95,31 @@ test "only a new inspection clears a failure or renews a component" {
   expect not is_allowed(mia, state => set_last_inspection(edit state, "1", :passed, morning))
   expect not is_allowed(mia, state => set_last_inspection(edit state, "1", :failed, morning + 1h))
   expect not is_allowed(mia, state => set_last_inspection(edit state, "2", :passed, morning + 1h))
+}
+
+fn add_trips(edit state: State, id: Str, by: Str, count: TripCount = 5) {
+  span = Span { from: morning, to: morning + 1h }
+  state.trips.put(id, Trips { vehicle: "car-1", count, span, by, logged_at: span.to })
+}
+
+test "only operators log trips, which stay on record" {
+  expect is_allowed(olive, state => add_trips(edit state, "2", "olive"))
+  expect not is_allowed(sue, state => add_trips(edit state, "2", "sue"))
+  expect not is_allowed(olive, state => add_trips(edit state, "1", "olive", count: 4))
+  expect not is_allowed(sue, state => state.trips.remove("1"))
+}
+
+test "only trips change a component's counts" {
+  wheel = small_park().component("wheel-1")
+  recounted = LastInspection { id: "1", outcome: :failed, at: morning, cycles_since: 9 }
+  for changed in [
+    Component { ..wheel, cycles: 0 },
+    Component { ..wheel, last_inspection: recounted },
+  ] {
+    expect not is_allowed(mia, state => state.components.put("wheel-1", changed))
+    expect is_allowed(olive, state => {
+      add_trips(edit state, "2", "olive")
+      state.components.put("wheel-1", changed)
+    })
+  }
 }

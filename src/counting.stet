@@ -1,0 +1,88 @@
+// Which components gain the cycles of logged trips. That goes by when the trips were made, and not
+// by when they were logged, so an entry that comes in after a swap still reaches the right ones.
+import ./state { Component, Span, State, Trips }
+
+// Returns the time of a move onto or off the vehicle in the middle of `span`. Nothing then says how
+// many of the trips that component made.
+pub fn move_during(state: State, vehicle_id: Str, span: Span) -> Moment? {
+  for key in moves_lasting_past(state, vehicle_id, span.from) {
+    move = state.listed_move(key)
+    if not move.lasts_past(span.from) { continue }
+    if span.from < move.at < span.to { return move.at }
+    if move.until is some(until) and until < span.to { return until }
+  }
+
+  none
+}
+
+pub fn add_cycles(edit state: State, trips: Trips) {
+  claim every id: Text {
+    if (old state).components.row(id) is some(before) {
+      state.components.row(id) is some(after)
+        and if was_fitted(old state, id, trips) {
+          has_gained(before, after, trips)
+        } else {
+          after == before
+        }
+    }
+  }
+
+  for id in fitted_throughout(state, trips) {
+    var component = state.components.get(id) else panic("components are never removed")
+    component.cycles += trips.count
+    if edit component.last_inspection is some(last) and trips.may_follow(last) {
+      last.cycles_since += trips.count
+    }
+
+    state.components.put(id, component)
+  }
+}
+
+spec fn has_gained(before: Component, after: Component, trips: Trips) -> Bool {
+  after.cycles == before.cycles + trips.count
+    and if before.last_inspection is some(last) and trips.span.to > last.at {
+      after.last_inspection is some(same) and same.cycles_since == last.cycles_since + trips.count
+    }
+}
+
+fn fitted_throughout(state: State, trips: Trips) -> Set<Text> {
+  claim every id: Text { result.has(id) == was_fitted(state, id, trips) }
+
+  moves = moves_lasting_past(state, trips.vehicle, trips.span.from)
+  Set.of(moves.filter(key => state.listed_move(key).covers(trips)).map(key => key.0))
+}
+
+// The keys of the moves onto a vehicle, apart from those that had ended by `moment`.
+fn moves_lasting_past(state: State, vehicle_id: Str, moment: Moment) -> List<(Text, Text)> {
+  claim every key: (Text, Text) {
+    if state.moves.row(key) is some(move) and move.vehicle == vehicle_id {
+      result.has(key) or (move.until is some(until) and until <= moment)
+    }
+  }
+
+  current = state.moves.all_with_key(it => it.current_on, vehicle_id).keys()
+  current + moves_ended_after(state, vehicle_id, moment)
+}
+
+fn moves_ended_after(state: State, vehicle_id: Str, moment: Moment) -> List<(Text, Text)> {
+  claim every key: (Text, Text) {
+    if state.moves.row(key) is some(move)
+        and move.vehicle == vehicle_id
+        and move.until is some(until)
+        and until > moment {
+      result.has(key)
+    }
+  }
+
+  state.moves.all_by(it => it.ended_on).under(vehicle_id).after((vehicle_id, moment)).keys()
+}
+
+// Whether the component was on the trips' vehicle from their start to their end.
+spec fn was_fitted(state: State, component_id: Str, trips: Trips) -> Bool {
+  any move_id: Text {
+    state.moves.row((component_id, move_id)) is some(move)
+      and move.vehicle == trips.vehicle
+      and move.at <= trips.span.from
+      and if move.until is some(until) { trips.span.to <= until }
+  }
+}

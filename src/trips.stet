@@ -1,0 +1,71 @@
+// Logging a vehicle's completed trips.
+import error
+import json { Json }
+import server/http { Created, Reply, Request, Response, SignedIn }
+import server/verbs { Verbs }
+import ./access
+import ./counting
+import ./paging { Listing, PageQuery, listing }
+import ./state { database, Span, TripCount, Trips }
+
+pub fn add_routes(edit router: http.Router<Text>) {
+  router.write("POST /vehicles/:vehicle_id/cycles", log)
+  router.read("GET /vehicles/:vehicle_id/cycles", list)
+}
+
+// `from` has no default, since a guess could give a day's trips to a wheel that was fitted at dusk.
+data NewTrips is Json { count: TripCount, from: Moment, to: Moment? = none }
+
+data TripsView { id: Text, count: Int, from: Moment, to: Moment, by: Text, logged_at: Moment }
+TripsView is Json { writes_null = true }
+
+fn view(id: Str, trips: Trips) -> TripsView {
+  Trips { vehicle: _, count, span, by, logged_at } = trips
+  TripsView { id, count, from: span.from, to: span.to, by, logged_at }
+}
+
+// Trips that were made are counted even if the ride should have been closed.
+fn log(caller: SignedIn<Text>, request: Request, vehicle_id: Str, new: NewTrips) -> Response {
+  database.write(request, caller, (state, tx) => {
+    access.permit(tx, :log_cycles)
+    _ = state.vehicle(vehicle_id)
+    span = past_span(new.from, new.to else tx.now, tx.now)
+    if counting.move_during(state, vehicle_id, span) is some(at) {
+      fail error.conflict(
+        "a component was moved at {at}, so log the trips before and after that separately",
+        code: "spans_move",
+      )
+    }
+
+    id = tx.new_id()
+    trips = Trips { vehicle: vehicle_id, count: new.count, span, by: tx.user_id, logged_at: tx.now }
+    state.trips.insert(id, trips)
+    counting.add_cycles(edit state, trips)
+    Created(view(id, trips)).respond()
+  })
+}
+
+fn past_span(from: Moment, to: Moment, now: Moment) -> Span {
+  if max(from, to) > now {
+    fail error.bad_request("trips can't be in the future", code: "in_future")
+  }
+
+  if from >= to {
+    fail error.bad_request("`from` has to be before `to`", code: "bad_span")
+  }
+
+  Span { from, to }
+}
+
+fn list(
+  _: SignedIn<Text>,
+  request: Request,
+  vehicle_id: Str,
+  query: PageQuery,
+) -> Listing<TripsView> {
+  database.read(request, state => {
+    _ = state.vehicle(vehicle_id)
+    newest_first = state.trips.all_with_key(it => it.vehicle, vehicle_id).reversed()
+    listing(newest_first.page(query.cursor, query.limit, (id, trips) => view(id, trips)))
+  })
+}

@@ -1,0 +1,86 @@
+import server/scenarios { move_clock }
+import ./park {
+  cycles, faults, inspect, lock_out, log_trips, may_open, mechanic, move, now, operator,
+  run_for_an_hour, supervisor, with_comet,
+}
+
+with scenarios
+
+test "only an operator logs cycles, for a time that has passed" {
+  with_comet(() => {
+    start = now()
+    move_clock(1h)
+    body = json.object().put("count", 5).put("from", "{start}").finish()
+    expect mechanic().post("/vehicles/car-1/cycles", body).status() == 403
+    expect supervisor().post("/vehicles/car-1/cycles", body).status() == 403
+    expect operator().post("/vehicles/car-1/cycles", `{"count":5}`).status() == 400
+    expect log_trips("car-3", 5, start).status() == 404
+    for count in [0, -5, 1_000_001] { expect log_trips("car-1", count, start).status() == 400 }
+    expect log_trips("car-1", 5, start, start).text_at("error") == "bad_span"
+    expect log_trips("car-1", 5, start, start + 2h).text_at("error") == "in_future"
+    expect cycles("wheel-1") == 0
+
+    _ = lock_out(mechanic(), "comet")
+    expect operator().post("/vehicles/car-1/cycles", body).status() == 201
+    expect cycles("wheel-1") == 5 and cycles("wheel-2") == 0
+    expect operator().get("/vehicles/car-1/cycles").int_at("items.0.count") == 5
+  })
+}
+
+test "a count follows its component, so a swap doesn't make it look fresh" {
+  with_comet(() => {
+    _ = run_for_an_hour("car-1", 60)
+    _ = run_for_an_hour("car-2", 7)
+    expect move("wheel-1", none).status() == 201
+    _ = run_for_an_hour("car-1", 500)
+    expect move("wheel-1", "car-2").status() == 201
+    _ = run_for_an_hour("car-2", 39)
+    expect cycles("wheel-1") == 99 and may_open("comet")
+
+    _ = run_for_an_hour("car-2", 1)
+    expect move("wheel-1", "car-1").status() == 201
+    expect faults("wheel-1") == `["overdue_by_cycles"]` and not may_open("comet")
+
+    _ = inspect("wheel-1", "passed")
+    expect cycles("wheel-1") == 100 and may_open("comet")
+  })
+}
+
+test "trips that are logged after a swap go to the components that made them" {
+  with_comet(() => {
+    opening = now()
+    move_clock(4h)
+    swap = opening + 3h
+    expect move("wheel-1", "car-2", swap).status() == 201
+    expect move("wheel-2", "car-1", swap).status() == 201
+
+    expect log_trips("car-1", 50, opening).text_at("error") == "spans_move"
+    expect log_trips("car-1", 30, opening, swap).status() == 201
+    expect log_trips("car-1", 20, swap).status() == 201
+    expect cycles("wheel-1") == 30 and cycles("wheel-2") == 20
+  })
+}
+
+test "late trips count toward the next inspection unless they all came before the last" {
+  with_comet(() => {
+    opening = now()
+    move_clock(2h)
+    _ = inspect("wheel-1", "passed")
+    move_clock(1h)
+    expect log_trips("car-1", 500, opening, opening + 1h).status() == 201
+    expect log_trips("car-1", 40, opening + 1h).status() == 201
+
+    wheel = operator().get("/components/wheel-1")
+    expect wheel.int_at("cycles") == 540 and wheel.int_at("last_inspection.cycles_since") == 40
+  })
+}
+
+test "a move can't be backdated into trips that have been counted" {
+  with_comet(() => {
+    opening = now()
+    _ = run_for_an_hour("car-1", 10)
+    expect move("wheel-1", none, opening).text_at("error") == "trips_logged_since"
+    expect move("wheel-2", "car-1", opening).text_at("error") == "trips_logged_since"
+    expect move("wheel-2", none, opening).status() == 201
+  })
+}
