@@ -45,6 +45,36 @@ spec fn has_gained(before: Component, after: Component, trips: Trips) -> Bool {
     }
 }
 
+// Undoes `add_cycles`. It finds the same components, since no move can be backdated into trips that
+// have been counted.
+pub fn take_back_cycles(edit state: State, entry_id: Str, trips: Trips) {
+  claim every id: Text {
+    if (old state).components.row(id) is some(before) {
+      state.components.row(id) is some(after)
+        and if was_fitted(old state, id, trips) {
+          after.cycles == before.cycles - trips.count
+        } else {
+          after == before
+        }
+    }
+  }
+
+  for id in fitted_throughout(state, trips) {
+    var component = state.components.get(id) else panic("components are never removed")
+    component.cycles -= trips.count
+
+    // Ids sort in the order that they were made. An inspection that came after the entry started
+    // from zero, and taking the trips off that would make the component look fresher than it is.
+    if edit component.last_inspection is some(last)
+        and entry_id > last.id
+        and trips.may_follow(last) {
+      last.cycles_since -= trips.count
+    }
+
+    state.components.put(id, component)
+  }
+}
+
 fn fitted_throughout(state: State, trips: Trips) -> Set<Text> {
   claim every id: Text { result.has(id) == was_fitted(state, id, trips) }
 

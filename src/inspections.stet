@@ -1,24 +1,27 @@
-// Recording inspections. Each one takes effect when it's recorded.
+// Recording inspections, and voiding a mistaken one. Each takes effect when it's recorded.
+import error
 import json { Json }
 import server/http { Created, Reply, Request, Response, SignedIn }
 import server/verbs { Verbs }
 import ./access
 import ./paging { Listing, PageQuery, listing }
-import ./state { database, Inspection, LastInspection, Outcome, Remark }
+import ./state { database, Inspection, LastInspection, Outcome, Remark, Void }
+import ./voiding { VoidRequest, mark_void }
 
 pub fn add_routes(edit router: http.Router<Text>) {
   router.write("POST /components/:component_id/inspections", record)
+  router.write("POST /components/:component_id/inspections/:entry_id/void", void_entry)
   router.read("GET /components/:component_id/inspections", list)
 }
 
 data NewInspection is Json { outcome: Outcome, note: Remark? = none }
 
-data InspectionView { id: Text, outcome: Outcome, note: Text?, by: Text, at: Moment }
+data InspectionView { id: Text, outcome: Outcome, note: Text?, by: Text, at: Moment, void: Void? }
 InspectionView is Json { writes_null = true }
 
 fn view(id: Str, inspection: Inspection) -> InspectionView {
-  Inspection { outcome, note, by, at } = inspection
-  InspectionView { id, outcome, note, by, at }
+  Inspection { outcome, note, by, at, void } = inspection
+  InspectionView { id, outcome, note, by, at, void }
 }
 
 fn record(
@@ -38,6 +41,32 @@ fn record(
     component.last_inspection = LastInspection { id, outcome: new.outcome, at: tx.now }
     state.components.put(component_id, component)
     Created(view(id, inspection)).respond()
+  })
+}
+
+// Voiding the last inspection doesn't bring back the one before, or it could clear a failed
+// component that nobody has looked at since. The component has to be inspected again.
+fn void_entry(
+  caller: SignedIn<Text>,
+  request: Request,
+  component_id: Str,
+  entry_id: Str,
+  why: VoidRequest,
+) -> Response {
+  database.write(request, caller, (state, tx) => {
+    access.permit(tx, :inspect)
+    var component = state.component(component_id)
+    var inspection = error.found(state.inspections.get((component_id, entry_id)))
+    tx.allow_when_full()  // The ride may have to close.
+
+    mark_void(edit inspection.void, why, tx)
+    state.inspections.put((component_id, entry_id), inspection)
+    if component.last_inspection?.id == entry_id {
+      component.last_inspection = none
+      state.components.put(component_id, component)
+    }
+
+    http.json_of(200, view(entry_id, inspection))
   })
 }
 

@@ -46,7 +46,7 @@ fn main() {
   staff_file = settings.path("STAFF") else "staff.txt"
   http_config = http.Config {
     max_body: 65_536,
-    logged_params: ["ride_id", "vehicle_id", "component_id", "lockout_id"],
+    logged_params: ["ride_id", "vehicle_id", "component_id", "lockout_id", "entry_id"],
   }
 
   // Check the settings first, since opening the data may upgrade it, and that can't be undone.

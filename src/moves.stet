@@ -76,7 +76,7 @@ fn check_no_trips_since(state: State, vehicle: Text?, at: Moment) {
   since = state.trips.all_by(it => it.ended).under(vehicle_id).after((vehicle_id, at))
   if since.limit(1).count() > 0 {
     fail error.conflict(
-      "a vehicle that this affects has trips logged after {at}",
+      "a vehicle that this affects has trips logged after {at}, which have to be voided first",
       code: "trips_logged_since",
     )
   }

@@ -100,3 +100,7 @@ pub fn with_comet(scene: fn()) {
     scene()
   })
 }
+
+pub fn void_as(by: TestClient, entry: Str) -> Reply {
+  by.post("{entry}/void", `{"reason":"a mistake"}`)
+}

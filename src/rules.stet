@@ -23,14 +23,16 @@ pub State is saved_state.Stored {
     kept_moves = tx.keeps_rule("only mechanics record moves, which stay on record", moves_stay)
     proved require kept_moves
 
-    inspections_stay = inspections.all_changes(before.inspections, (_, was, now) => {
-      was is none
-        and now is some(made)
-        and made.by == tx.user_id
-        and made.at == tx.now
-        and access.may(tx, :inspect)
-    })
-
+    inspections_stay = inspections.all_changes(
+      before.inspections,
+      (_, was, now) => match (was, now) {
+        (_, none) => false
+        (none, some(made)) =>
+          made.by == tx.user_id and made.at == tx.now and access.may(tx, :inspect)
+        (some(made), some(voided)) =>
+          made == Inspection { ..voided, void: none } and access.may(tx, :inspect)
+      },
+    )
     kept_inspections =
       tx.keeps_rule("only mechanics record inspections, which stay on record", inspections_stay)
     proved require kept_inspections
@@ -49,11 +51,11 @@ pub State is saved_state.Stored {
     )
     proved require kept_standing
 
-    trips_stay = trips.all_changes(before.trips, (_, was, now) => {
-      was is none
-        and now is some(logged)
-        and logged.by == tx.user_id
-        and access.may(tx, :log_cycles)
+    trips_stay = trips.all_changes(before.trips, (_, was, now) => match (was, now) {
+      (_, none) => false
+      (none, some(logged)) => logged.by == tx.user_id and access.may(tx, :log_cycles)
+      (some(logged), some(voided)) =>
+        logged == Trips { ..voided, void: none } and access.may(tx, :void_cycles)
     })
 
     kept_trips = tx.keeps_rule("only operators log trips, which stay on record", trips_stay)

@@ -42,10 +42,13 @@ pub type IntervalCycles = Int where 1 <= it <= 1_000_000_000_000
 // How long an inspection lasts. It runs out at whichever comes first.
 pub data Intervals is Json { days: IntervalDays, cycles: IntervalCycles }
 
+// The mark on a mistaken entry, which stays on record but no longer counts.
+pub data Void is Json { reason: Remark, by: Text, at: Moment }
+
 pub type Outcome = passed | failed
 pub Outcome is Json
 
-pub data Inspection { outcome: Outcome, note: Remark?, by: Text, at: Moment }
+pub data Inspection { outcome: Outcome, note: Remark?, by: Text, at: Moment, void: Void? = none }
 
 // What a clearance needs of a component's last inspection, so that it reads no history.
 pub data LastInspection is Json { id: Text, outcome: Outcome, at: Moment, cycles_since: Size = 0 }
@@ -97,7 +100,14 @@ pub type TripCount = Int where 1 <= it <= 1_000_000
 pub data Span { from: Moment, to: Moment } where from < to
 
 // One entry in the log: the vehicle completed `count` trips within `span`.
-pub data Trips { vehicle: Text, count: TripCount, span: Span, by: Text, logged_at: Moment }
+pub data Trips {
+  vehicle: Text,
+  count: TripCount,
+  span: Span,
+  by: Text,
+  logged_at: Moment,
+  void: Void? = none,
+}
 
 // Whether any of the trips may have come after an inspection that was recorded before they were.
 // If the clock has been set back since, their times can't rule that out.
@@ -110,7 +120,7 @@ pub data TripsIndexes { vehicle: store.Index<Text>, ended: store.Index<(Text, Mo
 pub TripsIndexes is store.Indexes<Text, Trips> {
   fn add_keys(edit self, _id: Text, trips: Trips) {
     @vehicle.add(trips.vehicle)
-    @ended.add((trips.vehicle, trips.span.to))
+    if trips.void is none { @ended.add((trips.vehicle, trips.span.to)) }
   }
 }
 

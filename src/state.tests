@@ -123,3 +123,16 @@ test "only trips change a component's counts" {
     })
   }
 }
+
+test "an entry is voided only by the role that may" {
+  void = Void { reason: "a mistake", by: "sue", at: morning + 1h }
+  for person in [olive, mia, sue] {
+    expect (person == sue) == is_allowed(person, state => {
+      expect state.trips.update("1", entry => { entry.void = void })
+    })
+
+    expect (person == mia) == is_allowed(person, state => {
+      state.inspections.put(("wheel-1", "1"), Inspection { ..wheel_failed, void })
+    })
+  }
+}

@@ -1,4 +1,4 @@
-// Logging a vehicle's completed trips.
+// Logging a vehicle's completed trips, and voiding a mistaken entry.
 import error
 import json { Json }
 import server/http { Created, Reply, Request, Response, SignedIn }
@@ -6,22 +6,33 @@ import server/verbs { Verbs }
 import ./access
 import ./counting
 import ./paging { Listing, PageQuery, listing }
-import ./state { database, Span, TripCount, Trips }
+import ./state { database, Span, TripCount, Trips, Void }
+import ./voiding { VoidRequest, mark_void }
 
 pub fn add_routes(edit router: http.Router<Text>) {
   router.write("POST /vehicles/:vehicle_id/cycles", log)
+  router.write("POST /vehicles/:vehicle_id/cycles/:entry_id/void", void_entry)
   router.read("GET /vehicles/:vehicle_id/cycles", list)
 }
 
 // `from` has no default, since a guess could give a day's trips to a wheel that was fitted at dusk.
 data NewTrips is Json { count: TripCount, from: Moment, to: Moment? = none }
 
-data TripsView { id: Text, count: Int, from: Moment, to: Moment, by: Text, logged_at: Moment }
+data TripsView {
+  id: Text,
+  count: Int,
+  from: Moment,
+  to: Moment,
+  by: Text,
+  logged_at: Moment,
+  void: Void?,
+}
+
 TripsView is Json { writes_null = true }
 
 fn view(id: Str, trips: Trips) -> TripsView {
-  Trips { vehicle: _, count, span, by, logged_at } = trips
-  TripsView { id, count, from: span.from, to: span.to, by, logged_at }
+  Trips { vehicle: _, count, span, by, logged_at, void } = trips
+  TripsView { id, count, from: span.from, to: span.to, by, logged_at, void }
 }
 
 // Trips that were made are counted even if the ride should have been closed.
@@ -55,6 +66,25 @@ fn past_span(from: Moment, to: Moment, now: Moment) -> Span {
   }
 
   Span { from, to }
+}
+
+fn void_entry(
+  caller: SignedIn<Text>,
+  request: Request,
+  vehicle_id: Str,
+  entry_id: Str,
+  why: VoidRequest,
+) -> Response {
+  database.write(request, caller, (state, tx) => {
+    access.permit(tx, :void_cycles)
+    var trips = error.found(state.trips.get(entry_id))
+    if trips.vehicle != vehicle_id { fail error.not_found() }
+
+    mark_void(edit trips.void, why, tx)
+    state.trips.put(entry_id, trips)
+    counting.take_back_cycles(edit state, entry_id, trips)
+    http.json_of(200, view(entry_id, trips))
+  })
 }
 
 fn list(
