@@ -61,6 +61,12 @@ fn set_intervals(
   database.write(request, caller, (state, tx) => {
     access.permit(tx, :set_intervals)
     var component = state.component(component_id)
+
+    // Longer intervals can clear an overdue component, so the log keeps what they were.
+    was = component.intervals
+    tx.log_after_commit(
+      "{tx.user_id} changed the intervals of {component_id} from {was.days} days or {was.cycles} cycles"
+    )
     component.intervals = intervals
     state.components.put(component_id, component)
     http.json_of(200, view(state, component_id, component, tx.now))

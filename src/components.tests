@@ -25,7 +25,9 @@ test "a supervisor sets both intervals, each to at least 1" {
 
     intervals = `{"days":1,"cycles":50}`
     expect mechanic().put(path, intervals).status() == 403
+    since = scenarios.checkpoint()
     expect supervisor().put(path, intervals).status() == 200
+    expect since.was_logged("from 7 days or 100 cycles")
     expect operator().get("/components/wheel-1").json_at("intervals") == intervals
   })
 }
