@@ -7,6 +7,7 @@ import server/verbs { Verbs }
 import ./access
 import ./paging { Listing, PageQuery, listing }
 import ./state { database, Move, State, Tag }
+import ./times { past_time }
 
 pub fn add_routes(edit router: http.Router<Text>) {
   router.write("POST /components/:component_id/moves", record)
@@ -40,11 +41,7 @@ fn record(caller: SignedIn<Text>, request: Request, component_id: Str, new: NewM
     _ = state.component(component_id)
     if vehicle is some(vehicle_id) { _ = state.vehicle(vehicle_id) }
 
-    at = new.at else tx.now
-    if at > tx.now {
-      fail error.bad_request("a move can't be in the future", code: "in_future")
-    }
-
+    at = past_time(new.at, tx.now)
     if new.at is none and state.vehicle_of(component_id) == vehicle {
       fail error.conflict("the component is already there", code: "already_there")
     }

@@ -7,6 +7,7 @@ import ./access
 import ./counting
 import ./paging { Listing, PageQuery, listing }
 import ./state { database, Span, TripCount, Trips, Void }
+import ./times { past_time }
 import ./voiding { VoidRequest, mark_void }
 
 pub fn add_routes(edit router: http.Router<Text>) {
@@ -40,7 +41,7 @@ fn log(caller: SignedIn<Text>, request: Request, vehicle_id: Str, new: NewTrips)
   database.write(request, caller, (state, tx) => {
     access.permit(tx, :log_cycles)
     _ = state.vehicle(vehicle_id)
-    span = past_span(new.from, new.to else tx.now, tx.now)
+    span = span_of(new, tx.now)
     if counting.move_during(state, vehicle_id, span) is some(at) {
       fail error.conflict(
         "a component was moved at {at}, so log the trips before and after that separately",
@@ -56,11 +57,8 @@ fn log(caller: SignedIn<Text>, request: Request, vehicle_id: Str, new: NewTrips)
   })
 }
 
-fn past_span(from: Moment, to: Moment, now: Moment) -> Span {
-  if max(from, to) > now {
-    fail error.bad_request("trips can't be in the future", code: "in_future")
-  }
-
+fn span_of(new: NewTrips, now: Moment) -> Span {
+  (from, to) = (past_time(new.from, now), past_time(new.to, now))
   if from >= to {
     fail error.bad_request("`from` has to be before `to`", code: "bad_span")
   }

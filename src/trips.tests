@@ -84,3 +84,12 @@ test "a move can't be backdated into trips that have been counted" {
     expect move("wheel-2", none, opening).status() == 201
   })
 }
+
+test "a time that's finer than the server's clock isn't taken for the future" {
+  with_comet(() => {
+    opening = now()
+    move_clock(1h)
+    expect log_trips("car-1", 5, opening, now() + 999us).status() == 201
+    expect move("wheel-1", none, now() + 999us).status() == 201
+  })
+}
