@@ -37,6 +37,16 @@ pub State is saved_state.Stored {
       tx.keeps_rule("only mechanics record inspections, which stay on record", inspections_stay)
     proved require kept_inspections
 
+    takes_effect = inspections.all_changes(before.inspections, ((component_id, id), _, now) => {
+      inspection = now else return true
+      is_last = components.get(component_id)?.last_inspection?.id == id
+      is_last == (inspection.void is none)
+    })
+
+    kept_effect =
+      tx.keeps_rule("an inspection counts at once, and a voided one doesn't", takes_effect)
+    proved require kept_effect
+
     only_by_inspection = components.all_changes(before.components, (id, was, now) => {
       last = now?.last_inspection else return true
       if was?.last_inspection is some(earlier) and earlier.is_same_as(last) { return true }

@@ -133,6 +133,18 @@ test "an entry is voided only by the role that may" {
 
     expect (person == mia) == is_allowed(person, state => {
       state.inspections.put(("wheel-1", "1"), Inspection { ..wheel_failed, void })
+      expect state.components.update("wheel-1", wheel => { wheel.last_inspection = none })
     })
   }
+}
+
+test "an inspection counts at once, and a voided one doesn't" {
+  again = Inspection { ..wheel_failed, at: morning + 1h }
+  voided = Inspection {
+    ..wheel_failed,
+    void: Void { reason: "a mistake", by: "mia", at: again.at },
+  }
+
+  expect not is_allowed(mia, state => state.inspections.put(("wheel-1", "2"), again))
+  expect not is_allowed(mia, state => state.inspections.put(("wheel-1", "1"), voided))
 }
