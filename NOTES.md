@@ -22,4 +22,31 @@
 4. A component gains exactly the trips made while it was fitted. Moving it never changes its count
    or makes it look fresh.
 5. Only a mechanic's new, passed inspection clears a failed one.
-6. What the service has acknowledged is never lost. A mistaken entry is marked, not erased.
+6. No lockout, move, inspection or logged trip is lost once it's acknowledged. A mistaken entry is
+   marked or overridden, and not erased.
+
+## Other rules
+
+- Roles aren't ranks, so someone with two jobs has a token for each. Any other role number may only
+  read.
+- A lockout belongs to a name in the staff file, whatever that name's role later becomes. So never
+  give a name to a second person.
+- Trips go to the components that were fitted when they were made, however late they're logged.
+- An entry whose time spans a move on its vehicle is refused, and has to be logged in two parts.
+- An entry whose time spans an inspection counts in full toward the next one.
+- Trips are counted even if the ride was closed, or their time overlaps another entry's.
+- An inspection counts from when it's recorded, and can't be backdated.
+- Voiding a component's last inspection leaves it uninspected. The one before doesn't come back.
+- An inspection that's dated after the present, because the clock was set back, closes the ride
+  until the component is inspected again or the clock catches up.
+- A mistaken move is corrected by another with `at`, which overrides all that was recorded for that
+  component from then on. Trips logged since on the vehicles concerned have to be voided first, and
+  logged again afterward.
+- A vehicle takes its components with it to another ride. On no ride, they keep no ride closed.
+- New intervals apply at once, so longer ones can clear an overdue component. The server's log
+  records who changed them, and from what.
+- Ids, names, kinds and a component's starting count can't be changed. Starting cycles add to its
+  lifetime count, and not to the count since its last inspection.
+- An id has up to 64 lower-case letters, digits, hyphens or underscores. A name or a kind has up to
+  200 characters, and a reason or a note 2,000. One entry has up to a million trips. An interval is
+  up to 36,500 days and a trillion cycles, which is also the most starting cycles.
