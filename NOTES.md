@@ -45,6 +45,9 @@
 - A vehicle takes its components with it to another ride. On no ride, they keep no ride closed.
 - New intervals apply at once, so longer ones can clear an overdue component. The server's log
   records who changed them, and from what.
+- When memory or the disk is nearly full, writes get 507. A lockout, a failed inspection and the
+  voiding of an inspection are still accepted, while the store's small reserve lasts. A long reason
+  or note that doesn't fit is then cut to its first 200 bytes and `…`, as the reply shows.
 - Ids, names, kinds and a component's starting count can't be changed. Starting cycles add to its
   lifetime count, and not to the count since its last inspection.
 - An id has up to 64 lower-case letters, digits, hyphens or underscores. A name or a kind has up to

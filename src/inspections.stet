@@ -4,6 +4,7 @@ import json { Json }
 import server/http { Created, Reply, Request, Response, SignedIn }
 import server/verbs { Verbs }
 import ./access
+import ./full_store { save_shorter_if_needed }
 import ./paging { Listing, PageQuery, listing }
 import ./state { database, Inspection, LastInspection, Outcome, Remark, Void }
 import ./voiding { VoidRequest, mark_void }
@@ -30,6 +31,18 @@ fn record(
   component_id: Str,
   new: NewInspection,
 ) -> Response {
+  note = new.note else return save(caller, request, component_id, new)
+  save_shorter_if_needed(note, fitting => {
+    save(caller, request, component_id, NewInspection { ..new, note: fitting })
+  })
+}
+
+fn save(
+  caller: SignedIn<Text>,
+  request: Request,
+  component_id: Str,
+  new: NewInspection,
+) -> Response {
   database.write(request, caller, (state, tx) => {
     access.permit(tx, :inspect)
     var component = state.component(component_id)
@@ -47,6 +60,18 @@ fn record(
 // Voiding the last inspection doesn't bring back the one before, or it could clear a failed
 // component that nobody has looked at since. The component has to be inspected again.
 fn void_entry(
+  caller: SignedIn<Text>,
+  request: Request,
+  component_id: Str,
+  entry_id: Str,
+  why: VoidRequest,
+) -> Response {
+  save_shorter_if_needed(why.reason, reason => {
+    save_void(caller, request, component_id, entry_id, VoidRequest { reason })
+  })
+}
+
+fn save_void(
   caller: SignedIn<Text>,
   request: Request,
   component_id: Str,

@@ -1,26 +1,15 @@
 // Runs the built server on real sockets and files, with a ride far larger than a real one and the
-// longest texts that are allowed. It starts in an empty folder, with the program's path in PROGRAM
-// and its address in URL.
+// longest texts that are allowed.
 import exec
-import io
 import json { Json }
-import settings
 import tasks
-import web
+import ./running { Saved, client, post, start }
 
 const vehicles = 40
 const wheels_per_vehicle = 50
 const wheels = vehicles * wheels_per_vehicle
 const most_trips = 1_000_000
 
-const staff_file = """
-  olive 1 token-that-belongs-to-olive
-  mia 2 token-that-belongs-to-mia
-  sue 3 token-that-belongs-to-sue
-
-  """
-
-data Saved is Json { id: Text }
 data Faulty { faults: List<Text> }
 
 data Clearance is Json {
@@ -28,27 +17,6 @@ data Clearance is Json {
   components_checked: Int,
   lockouts: List<Saved>,
   faulty_components: List<Faulty>,
-}
-
-// Starts the server, and waits until it says that it's ready.
-fn start() -> exec.Child {
-  program = settings.program("PROGRAM") else panic("PROGRAM isn't set")
-  options = exec.Start { output: :pipe, overrides: exec.any_environment() }
-  :started(server) = exec.start(program, options) else panic("the server didn't start")
-  if Exec.stream(server, :output)?.next() is none { panic("the server didn't start") }
-  server
-}
-
-fn client(name: Str) -> web.Client {
-  url = settings.url("URL") else panic("URL isn't set")
-  web.Client {
-    site: web.site(url),
-    auth: web.bearer_from_secret("token-that-belongs-to-{name}", url),
-  }
-}
-
-fn post(by: web.Client, path: Url, take body: json.Writer) {
-  _ = by.post_json<Saved>(path, body.finish())
 }
 
 fn add_vehicle(number: Int, fitted_at: Moment) {
@@ -77,7 +45,6 @@ fn clearance() -> Clearance {
 }
 
 fn main() {
-  io.save("staff.txt", staff_file)
   var server = start()
   opening = Clock.now() - 1h
   post(client("sue"), "/rides", json.object().put("id", "comet").put("name", "The Comet"))

@@ -1,0 +1,72 @@
+// Runs the built server with a store that's nearly full, where whatever closes a ride still has to
+// be accepted. A scene can't show that, since its full disk takes no writes at all.
+import exec
+import json { Json }
+import web
+import ./running { Saved, client, post, start }
+
+data Faulty { faults: List<Text> }
+data Clearance is Json { lockouts: List<Saved>, faulty_components: List<Faulty> }
+data Reason is Json { reason: Text }
+
+// The more memory the store has, the more of the disk it holds in reserve. With a limit on the size
+// of a file, it can't set that aside, and so takes the disk for nearly full.
+fn start_nearly_full() -> exec.Child {
+  start(exec.Start {
+    settings: [exec.EnvVar { name: "STET_MEMORY", value: "2G" }],
+    limits: [exec.ResourceLimit { resource: :file_size, soft: 8 << 20, hard: 8 << 20 }],
+  })
+}
+
+// Fits a component that has passed its inspection, and returns that inspection's id.
+fn add_wheel(id: Str) -> Text {
+  intervals = json.object().put("days", 7).put("cycles", 100)
+  wheel = json.object().put("id", id).put("kind", "🎢".repeat(200)).object("intervals", intervals)
+  post(client("sue"), "/components", wheel)
+  post(client("mia"), "/components/{id}/moves", json.object().put("vehicle", "car"))
+  client("mia").post_json<Saved>("/components/{id}/inspections", `{"outcome":"passed"}`).id
+}
+
+// Sends a mechanic's write twice with one idempotency key, which takes room too.
+fn send(path: Url, key: Str, take body: json.Writer) -> web.Response {
+  text = body.finish()
+  request = web.Request { method: "POST", headers: [("idempotency-key", key)], body: :json(text) }
+  _ = client("mia").request(path, request)
+  client("mia").request(path, request)
+}
+
+fn main() {
+  var server = start(exec.Start { settings: [exec.EnvVar { name: "STET_MEMORY", value: "64M" }] })
+  post(client("sue"), "/rides", json.object().put("id", "comet").put("name", "The Comet"))
+  post(client("sue"), "/vehicles", json.object().put("id", "car").put("ride", "comet"))
+  passes = ["a0", "a1", "b0", "b1"].map(id => add_wheel(id))
+  _ = exec.stop(server, :term, 10s)
+
+  server = start_nearly_full()
+  pass = web.Request { method: "POST", body: :json(`{"outcome":"passed"}`) }
+  if client("mia").send("/components/a0/inspections", pass).status() != 507 {
+    panic("the store isn't full, so this would test nothing")
+  }
+
+  // A short text is kept whole, and the longest is cut short.
+  for n, (text, kept) in [("brakes", "brakes"), ("🔧".repeat(2_000), "🔧".repeat(50) + "…")] {
+    lockout = send("/rides/comet/lockouts", "lock-{n}", json.object().put("reason", text))
+    if lockout.parse_json<Reason>().reason != kept { panic("a lockout has the wrong reason") }
+
+    failure = json.object().put("outcome", "failed").put("note", text)
+    _ = send("/components/a{n}/inspections", "fail-{n}", failure)
+    why = json.object().put("reason", text)
+    _ = send("/components/b{n}/inspections/{passes[2 + n]}/void", "void-{n}", why)
+  }
+
+  _ = exec.stop(server, :kill, 0s)
+  server = start_nearly_full()
+  refusal = client("olive").get_json<Clearance>("/rides/comet/clearance")
+  faults = refusal.faulty_components.flat_map(wheel => wheel.faults)
+  if refusal.lockouts.size != 2
+      or faults != ["failed_inspection", "failed_inspection", "not_inspected", "not_inspected"] {
+    panic("the refusal after a crash doesn't name every cause once")
+  }
+
+  _ = exec.stop(server, :term, 10s)
+}
