@@ -39,6 +39,8 @@
 - Voiding a component's last inspection leaves it uninspected. The one before doesn't come back.
 - An inspection that's dated after the present, because the clock was set back, closes the ride
   until the component is inspected again or the clock catches up.
+- Trips that are logged while the clock is behind a component's last inspection count toward the
+  next one, whatever their times.
 - A mistaken move is corrected by another with `at`, which overrides all that was recorded for that
   component from then on. Trips logged since on the vehicles concerned have to be voided first, and
   logged again afterward.

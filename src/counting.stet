@@ -1,6 +1,7 @@
 // Which components gain the cycles of logged trips. That goes by when the trips were made, and not
 // by when they were logged, so an entry that comes in after a swap still reaches the right ones.
-import ./state { Component, Span, State, Trips }
+import ./faults { Fault, has_fault, is_fit_to_run }
+import ./state { Component, LastInspection, Span, State, Trips }
 
 // Returns the time of a move onto or off the vehicle in the middle of `span`. Nothing then says how
 // many of the trips that component made.
@@ -24,6 +25,8 @@ pub fn add_cycles(edit state: State, trips: Trips) {
         } else {
           after == before
         }
+    } else {
+      state.components.row(id) is none
     }
   }
 
@@ -38,13 +41,6 @@ pub fn add_cycles(edit state: State, trips: Trips) {
   }
 }
 
-spec fn has_gained(before: Component, after: Component, trips: Trips) -> Bool {
-  after.cycles == before.cycles + trips.count
-    and if before.last_inspection is some(last) and trips.span.to > last.at {
-      after.last_inspection is some(same) and same.cycles_since == last.cycles_since + trips.count
-    }
-}
-
 // Undoes `add_cycles`. It finds the same components, since no move can be backdated into trips that
 // have been counted.
 pub fn take_back_cycles(edit state: State, entry_id: Str, trips: Trips) {
@@ -52,10 +48,12 @@ pub fn take_back_cycles(edit state: State, entry_id: Str, trips: Trips) {
     if (old state).components.row(id) is some(before) {
       state.components.row(id) is some(after)
         and if was_fitted(old state, id, trips) {
-          after.cycles == before.cycles - trips.count
+          has_given_back(before, after, entry_id, trips)
         } else {
           after == before
         }
+    } else {
+      state.components.row(id) is none
     }
   }
 
@@ -107,6 +105,36 @@ fn moves_ended_after(state: State, vehicle_id: Str, moment: Moment) -> List<(Tex
   state.moves.all_by(it => it.ended_on).under(vehicle_id).after((vehicle_id, moment)).keys()
 }
 
+// The terms of the claims above, which share no helper with the code.
+
+spec fn has_gained(before: Component, after: Component, trips: Trips) -> Bool {
+  is_toward_next = before.last_inspection is some(last) and not surely_preceded(trips, last)
+  differs_by(before, after, trips.count, if is_toward_next { trips.count } else { 0 })
+}
+
+spec fn has_given_back(before: Component, after: Component, entry_id: Str, trips: Trips) -> Bool {
+  was_toward_next =
+    before.last_inspection is some(last) and last.id < entry_id and not surely_preceded(trips, last)
+  differs_by(after, before, trips.count, if was_toward_next { trips.count } else { 0 })
+}
+
+// The trips had ended by the inspection, on a clock that wasn't behind it when they were logged.
+spec fn surely_preceded(trips: Trips, inspection: LastInspection) -> Bool {
+  trips.span.to <= inspection.at <= trips.logged_at
+}
+
+// `more` is `fewer` with that many more cycles, and no other difference.
+spec fn differs_by(fewer: Component, more: Component, in_life: Int, since_inspection: Int) -> Bool {
+  more.cycles == fewer.cycles + in_life
+    and more == Component { ..fewer, cycles: more.cycles, last_inspection: more.last_inspection }
+    and match (fewer.last_inspection, more.last_inspection) {
+      (none, none) => true
+      (some(low), some(high)) => high.cycles_since == low.cycles_since + since_inspection
+        and high == LastInspection { ..low, cycles_since: high.cycles_since }
+      else => false
+    }
+}
+
 // Whether the component was on the trips' vehicle from their start to their end.
 spec fn was_fitted(state: State, component_id: Str, trips: Trips) -> Bool {
   any move_id: Text {
@@ -115,4 +143,41 @@ spec fn was_fitted(state: State, component_id: Str, trips: Trips) -> Bool {
       and move.at <= trips.span.from
       and if move.until is some(until) { trips.span.to <= until }
   }
+}
+
+// The harms that counting must never do.
+
+pub proof fn trips_never_clear_a_component(
+  before: Component,
+  after: Component,
+  trips: Trips,
+  now: Moment,
+) {
+  require has_gained(before, after, trips)
+  claim if is_fit_to_run(after, now) { is_fit_to_run(before, now) }
+}
+
+pub proof fn voiding_trips_clears_no_other_fault(
+  before: Component,
+  after: Component,
+  entry_id: Str,
+  trips: Trips,
+  now: Moment,
+  fault: Fault,
+) {
+  require has_given_back(before, after, entry_id, trips), fault is not :overdue_by_cycles
+  claim has_fault(after, now, fault) == has_fault(before, now, fault)
+}
+
+// So logging trips and then voiding them can't make a component look fresher.
+pub proof fn voiding_undoes_logging(
+  before: Component,
+  logged: Component,
+  voided: Component,
+  entry_id: Str,
+  trips: Trips,
+) {
+  require has_gained(before, logged, trips), has_given_back(logged, voided, entry_id, trips)
+  require if before.last_inspection is some(last) { last.id < entry_id }
+  claim voided == before
 }

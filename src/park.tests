@@ -77,6 +77,10 @@ pub fn run_for_an_hour(vehicle: Str, count: Int) -> Text {
 
 pub fn cycles(component: Str) -> Int { operator().get("/components/{component}").int_at("cycles") }
 
+pub fn cycles_since(component: Str) -> Int {
+  operator().get("/components/{component}").int_at("last_inspection.cycles_since")
+}
+
 // Returns the lockout's path.
 pub fn lock_out(by: TestClient, ride: Str) -> Text {
   id = by.post("/rides/{ride}/lockouts", `{"reason":"brakes"}`).text_at("id")

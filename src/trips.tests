@@ -1,7 +1,7 @@
 import server/scenarios { move_clock }
 import ./park {
-  cycles, faults, inspect, lock_out, log_trips, may_open, mechanic, move, now, operator,
-  run_for_an_hour, supervisor, with_comet,
+  cycles, cycles_since, faults, inspect, lock_out, log_trips, may_open, mechanic, move, now,
+  operator, run_for_an_hour, supervisor, void_as, with_comet,
 }
 
 with scenarios
@@ -91,5 +91,19 @@ test "a time that's finer than the server's clock isn't taken for the future" {
     move_clock(1h)
     expect log_trips("car-1", 5, opening, now() + 999us).status() == 201
     expect move("wheel-1", none, now() + 999us).status() == 201
+  })
+}
+
+test "trips under a clock that was set back count toward the next inspection" {
+  with_comet(() => {
+    move_clock(5h)
+    _ = inspect("wheel-1", "passed")
+    move_clock(-3h)
+    entry = run_for_an_hour("car-1", 100)
+    move_clock(3h)
+    expect faults("wheel-1") == `["overdue_by_cycles"]`
+
+    expect void_as(supervisor(), entry).status() == 200
+    expect faults("wheel-1") == "[]" and cycles_since("wheel-1") == 0
   })
 }

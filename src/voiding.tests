@@ -1,7 +1,7 @@
-import server/scenarios
+import server/scenarios { move_clock }
 import ./park {
-  cycles, faults, inspect, log_trips, may_open, mechanic, move, now, operator, run_for_an_hour,
-  supervisor, void_as, with_comet,
+  cycles, cycles_since, faults, inspect, log_trips, may_open, mechanic, move, now, operator,
+  run_for_an_hour, supervisor, void_as, with_comet,
 }
 
 with scenarios
@@ -30,6 +30,31 @@ test "voiding trips from before an inspection doesn't hide the trips since" {
     _ = run_for_an_hour("car-1", 100)
     expect void_as(supervisor(), typo).status() == 200
     expect cycles("wheel-1") == 100 and faults("wheel-1") == `["overdue_by_cycles"]`
+  })
+}
+
+test "voiding takes off the count since an inspection only what the entry had added to it" {
+  with_comet(() => {
+    opening = now()
+    move_clock(3h)
+    under_a_fast_clock = run_for_an_hour("car-1", 1)
+    move_clock(-2h)
+    _ = inspect("wheel-1", "passed")
+    move_clock(1h)
+    _ = run_for_an_hour("car-1", 50)
+    late = log_trips("car-1", 2, opening, opening + 1h).text_at("id")
+    spanning = log_trips("car-1", 4, opening).text_at("id")
+    expect cycles_since("wheel-1") == 54
+
+    for (entry, left) in [
+      (under_a_fast_clock, 54),
+      ("/vehicles/car-1/cycles/{late}", 54),
+      ("/vehicles/car-1/cycles/{spanning}", 50),
+    ] {
+      expect void_as(supervisor(), entry).status() == 200 and cycles_since("wheel-1") == left
+    }
+
+    expect cycles("wheel-1") == 50
   })
 }
 
