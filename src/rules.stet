@@ -13,6 +13,30 @@ pub State is saved_state.Stored {
     kept_equipment = tx.keeps_rule("equipment is never removed from the records", nothing_removed)
     proved require kept_equipment
 
+    rides_by_role = rides.all_changes(before.rides, (_, _, _) => access.may(tx, :register))
+    vehicles_by_role = vehicles.all_changes(before.vehicles, (_, was, _) => {
+      access.may(tx, if was is none { :register } else { :move })
+    })
+
+    kept_placing = tx.keeps_rule(
+      "only supervisors register rides and vehicles, and only mechanics move a vehicle",
+      rides_by_role and vehicles_by_role,
+    )
+    proved require kept_placing
+
+    components_by_role = components.all_changes(before.components, (_, was, now) => {
+      later = now else return true
+      earlier = was else return access.may(tx, :register)
+      earlier.kind == later.kind
+        and (earlier.intervals == later.intervals or access.may(tx, :set_intervals))
+    })
+
+    kept_intervals = tx.keeps_rule(
+      "only supervisors register a component or change its intervals, and nobody its kind",
+      components_by_role,
+    )
+    proved require kept_intervals
+
     moves_stay = moves.all_changes(before.moves, (_, was, now) => match (was, now) {
       (_, none) => false
       (none, some(made)) => made.by == tx.user_id and access.may(tx, :move)
@@ -27,10 +51,13 @@ pub State is saved_state.Stored {
       before.inspections,
       (_, was, now) => match (was, now) {
         (_, none) => false
-        (none, some(made)) =>
-          made.by == tx.user_id and made.at == tx.now and access.may(tx, :inspect)
-        (some(made), some(voided)) =>
-          made == Inspection { ..voided, void: none } and access.may(tx, :inspect)
+        (none, some(made)) => made.by == tx.user_id
+          and made.at == tx.now
+          and made.void is none
+          and access.may(tx, :inspect)
+        (some(made), some(voided)) => made == Inspection { ..voided, void: none }
+          and is_made_in(voided.void, tx)
+          and access.may(tx, :inspect)
       },
     )
     kept_inspections =
@@ -48,7 +75,11 @@ pub State is saved_state.Stored {
     proved require kept_effect
 
     only_by_inspection = components.all_changes(before.components, (id, was, now) => {
-      last = now?.last_inspection else return true
+      last = now?.last_inspection else {
+        dropped = was?.last_inspection else return true
+        return inspections.get((id, dropped.id))?.void is not none
+      }
+
       if was?.last_inspection is some(earlier) and earlier.is_same_as(last) { return true }
       not before.inspections.has((id, last.id))
         and inspections.get((id, last.id)) is some(made)
@@ -63,9 +94,14 @@ pub State is saved_state.Stored {
 
     trips_stay = trips.all_changes(before.trips, (_, was, now) => match (was, now) {
       (_, none) => false
-      (none, some(logged)) => logged.by == tx.user_id and access.may(tx, :log_cycles)
-      (some(logged), some(voided)) =>
-        logged == Trips { ..voided, void: none } and access.may(tx, :void_cycles)
+      (none, some(logged)) => logged.by == tx.user_id
+        and logged.logged_at == tx.now
+        and logged.span.to <= tx.now
+        and logged.void is none
+        and access.may(tx, :log_cycles)
+      (some(logged), some(voided)) => logged == Trips { ..voided, void: none }
+        and is_made_in(voided.void, tx)
+        and access.may(tx, :void_cycles)
     })
 
     kept_trips = tx.keeps_rule("only operators log trips, which stay on record", trips_stay)
@@ -86,7 +122,8 @@ pub State is saved_state.Stored {
 
     only_own_lockouts = lockouts.all_changes(before.lockouts, (_, was, now) => match (was, now) {
       (_, none) => false
-      (none, some(placed)) => placed.mechanic == tx.user_id and access.may(tx, :lock_out)
+      (none, some(placed)) =>
+        placed.mechanic == tx.user_id and placed.removed_at is none and access.may(tx, :lock_out)
       (some(held), some(removed)) => held.mechanic == tx.user_id
         and held == Lockout { ..removed, removed_at: none }
     })
@@ -95,4 +132,8 @@ pub State is saved_state.Stored {
       tx.keeps_rule("a lockout is placed and removed only by its own mechanic", only_own_lockouts)
     proved require kept_lockouts
   }
+}
+
+fn is_made_in(mark: Void?, tx: Tx) -> Bool {
+  mark is some(void) and void.by == tx.user_id and void.at == tx.now
 }

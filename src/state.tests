@@ -26,14 +26,22 @@ fn small_park() -> State {
   state
 }
 
+fn edit_wheel(edit state: State, change: fn(edit Component)) {
+  expect state.components.update("wheel-1", wheel => change(edit wheel))
+}
+
 fn set_last_inspection(edit state: State, id: Str, outcome: Outcome, at: Moment) {
   last = LastInspection { id, outcome, at }
-  expect state.components.update("wheel-1", wheel => { wheel.last_inspection = last })
+  edit_wheel(edit state, wheel => { wheel.last_inspection = last })
 }
 
 fn add_inspection(edit state: State, id: Str, inspection: Inspection) {
   state.inspections.put(("wheel-1", id), inspection)
   set_last_inspection(edit state, id, inspection.outcome, inspection.at)
+}
+
+fn void_by(person: Person) -> Void {
+  Void { reason: "a mistake", by: person.name, at: morning + 1h }
 }
 
 fn is_allowed(person: Person, make_edit: fn(edit State)) -> Bool {
@@ -50,10 +58,38 @@ test "equipment is never removed from the records" {
   expect not is_allowed(sue, state => state.components.remove("wheel-1"))
 }
 
+test "only supervisors register equipment, and only mechanics move a vehicle" {
+  wheel = Component { kind: "wheel", intervals: Intervals { days: 7, cycles: 100 }, cycles: 0 }
+  for person in [olive, mia, sue] {
+    expect (person == sue)
+      == is_allowed(person, state => state.rides.put("meteor", Ride { name: "The Meteor" }))
+    expect (person == sue)
+      == is_allowed(person, state => state.vehicles.put("car-9", Vehicle { ride: "comet" }))
+    expect (person == sue) == is_allowed(person, state => state.components.put("wheel-9", wheel))
+    expect (person == mia)
+      == is_allowed(person, state => state.vehicles.put("car-1", Vehicle { ride: none }))
+  }
+}
+
+test "only supervisors change a component's intervals, and nobody its kind" {
+  for person in [olive, mia, sue] {
+    expect (person == sue) == is_allowed(person, state => {
+      edit_wheel(edit state, wheel => { wheel.intervals.days = 8 })
+    })
+
+    expect (person == sue) == is_allowed(person, state => {
+      edit_wheel(edit state, wheel => { wheel.intervals.cycles = 101 })
+    })
+
+    expect not is_allowed(person, state => edit_wheel(edit state, wheel => { wheel.kind = "bar" }))
+  }
+}
+
 test "a lockout is placed and removed only by its own mechanic" {
   removed = Lockout { ..mias_lockout, removed_at: morning + 1h }
   expect is_allowed(mia, state => state.lockouts.put(("comet", "1"), removed))
   expect is_allowed(mia, state => state.lockouts.put(("comet", "2"), mias_lockout))
+  expect not is_allowed(mia, state => state.lockouts.put(("comet", "2"), removed))
   expect not is_allowed(mia, state => state.lockouts.remove(("comet", "1")))
 
   for other in [max_the_mechanic, sue] {
@@ -87,6 +123,8 @@ test "only mechanics record inspections, which stay on record" {
     by: "sue",
   }))
 
+  born_void = Inspection { ..passed, void: void_by(mia) }
+  expect not is_allowed(mia, state => state.inspections.put(("wheel-1", "2"), born_void))
   expect not is_allowed(mia, state => state.inspections.put(("wheel-1", "1"), passed))
   expect not is_allowed(mia, state => state.inspections.remove(("wheel-1", "1")))
 }
@@ -95,6 +133,9 @@ test "only a new inspection clears a failure or renews a component" {
   expect not is_allowed(mia, state => set_last_inspection(edit state, "1", :passed, morning))
   expect not is_allowed(mia, state => set_last_inspection(edit state, "1", :failed, morning + 1h))
   expect not is_allowed(mia, state => set_last_inspection(edit state, "2", :passed, morning + 1h))
+  expect not is_allowed(mia, state => {
+    edit_wheel(edit state, wheel => { wheel.last_inspection = none })
+  })
 }
 
 fn add_trips(edit state: State, id: Str, by: Str, count: TripCount = 5) {
@@ -107,6 +148,15 @@ test "only operators log trips, which stay on record" {
   expect not is_allowed(sue, state => add_trips(edit state, "2", "sue"))
   expect not is_allowed(olive, state => add_trips(edit state, "1", "olive", count: 4))
   expect not is_allowed(sue, state => state.trips.remove("1"))
+
+  honest = small_park().trips.get("1") else panic("the park has that entry")
+  for dishonest in [
+    Trips { ..honest, logged_at: morning + 2h },
+    Trips { ..honest, span: Span { from: morning, to: morning + 2h } },
+    Trips { ..honest, void: void_by(olive) },
+  ] {
+    expect not is_allowed(olive, state => state.trips.put("2", dishonest))
+  }
 }
 
 test "only trips change a component's counts" {
@@ -124,18 +174,29 @@ test "only trips change a component's counts" {
   }
 }
 
-test "an entry is voided only by the role that may" {
-  void = Void { reason: "a mistake", by: "sue", at: morning + 1h }
-  for person in [olive, mia, sue] {
-    expect (person == sue) == is_allowed(person, state => {
-      expect state.trips.update("1", entry => { entry.void = void })
-    })
+fn void_trips(edit state: State, void: Void) {
+  expect state.trips.update("1", entry => { entry.void = void })
+}
 
-    expect (person == mia) == is_allowed(person, state => {
-      state.inspections.put(("wheel-1", "1"), Inspection { ..wheel_failed, void })
-      expect state.components.update("wheel-1", wheel => { wheel.last_inspection = none })
-    })
+fn void_inspection(edit state: State, void: Void) {
+  state.inspections.put(("wheel-1", "1"), Inspection { ..wheel_failed, void })
+  edit_wheel(edit state, wheel => { wheel.last_inspection = none })
+}
+
+test "an entry is voided only by the role that may" {
+  for person in [olive, mia, sue] {
+    void = void_by(person)
+    expect (person == sue) == is_allowed(person, state => void_trips(edit state, void))
+    expect (person == mia) == is_allowed(person, state => void_inspection(edit state, void))
   }
+}
+
+test "a void says who really made it, and when" {
+  for forged in [void_by(olive), Void { ..void_by(sue), at: morning }] {
+    expect not is_allowed(sue, state => void_trips(edit state, forged))
+  }
+
+  expect not is_allowed(mia, state => void_inspection(edit state, void_by(max_the_mechanic)))
 }
 
 test "an inspection counts at once, and a voided one doesn't" {
