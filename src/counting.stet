@@ -26,7 +26,7 @@ pub fn add_cycles(edit state: State, trips: Trips) {
           after == before
         }
     } else {
-      state.components.row(id) is none
+      state.components.row(id) is none and not was_fitted(old state, id, trips)
     }
   }
 
@@ -53,7 +53,7 @@ pub fn take_back_cycles(edit state: State, entry_id: Str, trips: Trips) {
           after == before
         }
     } else {
-      state.components.row(id) is none
+      state.components.row(id) is none and not was_fitted(old state, id, trips)
     }
   }
 
@@ -73,7 +73,7 @@ pub fn take_back_cycles(edit state: State, entry_id: Str, trips: Trips) {
   }
 }
 
-fn fitted_throughout(state: State, trips: Trips) -> Set<Text> {
+pub fn fitted_throughout(state: State, trips: Trips) -> Set<Text> {
   claim every id: Text { result.has(id) == was_fitted(state, id, trips) }
 
   moves = moves_lasting_past(state, trips.vehicle, trips.span.from)
@@ -105,26 +105,27 @@ fn moves_ended_after(state: State, vehicle_id: Str, moment: Moment) -> List<(Tex
   state.moves.all_by(it => it.ended_on).under(vehicle_id).after((vehicle_id, moment)).keys()
 }
 
-// The terms of the claims above, which share no helper with the code.
+// The terms of the claims above, and of the store's rule on counts. They share no helper with the
+// code that counts.
 
-spec fn has_gained(before: Component, after: Component, trips: Trips) -> Bool {
+pub fn has_gained(before: Component, after: Component, trips: Trips) -> Bool {
   is_toward_next = before.last_inspection is some(last) and not surely_preceded(trips, last)
   differs_by(before, after, trips.count, if is_toward_next { trips.count } else { 0 })
 }
 
-spec fn has_given_back(before: Component, after: Component, entry_id: Str, trips: Trips) -> Bool {
+pub fn has_given_back(before: Component, after: Component, entry_id: Str, trips: Trips) -> Bool {
   was_toward_next =
     before.last_inspection is some(last) and last.id < entry_id and not surely_preceded(trips, last)
   differs_by(after, before, trips.count, if was_toward_next { trips.count } else { 0 })
 }
 
 // The trips had ended by the inspection, on a clock that wasn't behind it when they were logged.
-spec fn surely_preceded(trips: Trips, inspection: LastInspection) -> Bool {
+fn surely_preceded(trips: Trips, inspection: LastInspection) -> Bool {
   trips.span.to <= inspection.at <= trips.logged_at
 }
 
 // `more` is `fewer` with that many more cycles, and no other difference.
-spec fn differs_by(fewer: Component, more: Component, in_life: Int, since_inspection: Int) -> Bool {
+fn differs_by(fewer: Component, more: Component, in_life: Size, since_inspection: Size) -> Bool {
   more.cycles == fewer.cycles + in_life
     and more == Component { ..fewer, cycles: more.cycles, last_inspection: more.last_inspection }
     and match (fewer.last_inspection, more.last_inspection) {

@@ -107,18 +107,37 @@ pub State is saved_state.Stored {
     kept_trips = tx.keeps_rule("only operators log trips, which stay on record", trips_stay)
     proved require kept_trips
 
-    // counting.stet's claims say by how much.
     has_same_trips = trips.all_changes(before.trips, (_, _, _) => false)
     counts_stay = components.all_changes(before.components, (id, was, now) => {
       (some(earlier), some(later)) = (was, now) else return true
       if earlier.cycles != later.cycles { return false }
       last = later.last_inspection else return true
-      earlier.last_inspection == last or not before.inspections.has((id, last.id))
+      earlier.last_inspection == last
+        or (last.cycles_since == 0 and not before.inspections.has((id, last.id)))
     })
 
     kept_counts =
       tx.keeps_rule("only trips change a component's counts", counts_stay or not has_same_trips)
     proved require kept_counts
+
+    // Of two entries that are alike, the next rule couldn't tell that both were counted.
+    one_entry = trips.all_changes(before.trips, (id, _, _) => {
+      trips.all_changes(before.trips, (other_id, _, _) => other_id == id)
+    })
+
+    kept_one_entry = tx.keeps_rule("a change logs or voids one entry at most", one_entry)
+    proved require kept_one_entry
+
+    counts_follow = trips.all_changes(before.trips, (id, _, now) => {
+      entry = now else return true
+      is_counted(before, after, id, entry)
+    })
+
+    kept_counting = tx.keeps_rule(
+      "an entry's trips count once, for just the components that made them",
+      counts_follow,
+    )
+    proved require kept_counting
 
     only_own_lockouts = lockouts.all_changes(before.lockouts, (_, was, now) => match (was, now) {
       (_, none) => false
@@ -136,4 +155,19 @@ pub State is saved_state.Stored {
 
 fn is_made_in(mark: Void?, tx: Tx) -> Bool {
   mark is some(void) and void.by == tx.user_id and void.at == tx.now
+}
+
+// Whether the components changed by just this entry, which has been logged or voided.
+inline fn is_counted(before: State, after: State, entry_id: Str, entry: Trips) -> Bool {
+  fitted = counting.fitted_throughout(after, entry)
+  after.components.all_changes(before.components, (id, _, _) => fitted.has(id))
+    and fitted.all(id => {
+      (some(earlier), some(later)) =
+        (before.components.get(id), after.components.get(id)) else return false
+      if entry.void is none {
+        counting.has_gained(earlier, later, entry)
+      } else {
+        counting.has_given_back(earlier, later, entry_id, entry)
+      }
+    })
 }

@@ -7,6 +7,7 @@ import server/http
 import server/saved_state { Tx }
 import server/store
 import ./access
+import ./counting
 
 // The park's own name for a ride, a vehicle or a component. It has no capitals, so that one serial
 // number can't be registered a second time in another spelling.

@@ -13,15 +13,24 @@ const mias_lockout = Lockout { mechanic: "mia", reason: "brakes", placed_at: mor
 const wheel_fitted = Move { vehicle: "car-1", at: morning, by: "mia", recorded_at: morning }
 const wheel_failed = Inspection { outcome: :failed, note: none, by: "mia", at: morning }
 
+const five_trips = Trips {
+  vehicle: "car-1",
+  count: 5,
+  span: Span { from: morning, to: morning + 1h },
+  by: "olive",
+  logged_at: morning + 1h,
+}
+
 fn small_park() -> State {
   var state = State {}
   state.rides.insert("comet", Ride { name: "The Comet" })
   state.vehicles.insert("car-1", Vehicle { ride: "comet" })
   intervals = Intervals { days: 7, cycles: 100 }
   state.components.insert("wheel-1", Component { kind: "wheel", intervals, cycles: 50 })
+  state.components.insert("spare", Component { kind: "wheel", intervals, cycles: 50 })
   state.moves.insert(("wheel-1", "1"), wheel_fitted)
   add_inspection(edit state, "1", wheel_failed)
-  add_trips(edit state, "1", "olive")
+  add_trips(edit state, "2", five_trips)
   state.lockouts.insert(("comet", "1"), mias_lockout)
   state
 }
@@ -138,44 +147,88 @@ test "only a new inspection clears a failure or renews a component" {
   })
 }
 
-fn add_trips(edit state: State, id: Str, by: Str, count: TripCount = 5) {
-  span = Span { from: morning, to: morning + 1h }
-  state.trips.put(id, Trips { vehicle: "car-1", count, span, by, logged_at: span.to })
+fn recount(edit state: State, in_life: Int, since_inspection: Int) {
+  edit_wheel(edit state, wheel => {
+    wheel.cycles += in_life
+    if edit wheel.last_inspection is some(last) { last.cycles_since += since_inspection }
+  })
+}
+
+fn add_trips(edit state: State, id: Str, entry: Trips) {
+  state.trips.put(id, entry)
+  recount(edit state, entry.count, entry.count)
 }
 
 test "only operators log trips, which stay on record" {
-  expect is_allowed(olive, state => add_trips(edit state, "2", "olive"))
-  expect not is_allowed(sue, state => add_trips(edit state, "2", "sue"))
-  expect not is_allowed(olive, state => add_trips(edit state, "1", "olive", count: 4))
-  expect not is_allowed(sue, state => state.trips.remove("1"))
+  expect is_allowed(olive, state => add_trips(edit state, "3", five_trips))
+  expect not is_allowed(sue, state => add_trips(edit state, "3", Trips { ..five_trips, by: "sue" }))
+  expect not is_allowed(olive, state => add_trips(edit state, "2", Trips {
+    ..five_trips,
+    count: 4,
+  }))
 
-  honest = small_park().trips.get("1") else panic("the park has that entry")
+  expect not is_allowed(sue, state => state.trips.remove("2"))
+
   for dishonest in [
-    Trips { ..honest, logged_at: morning + 2h },
-    Trips { ..honest, span: Span { from: morning, to: morning + 2h } },
-    Trips { ..honest, void: void_by(olive) },
+    Trips { ..five_trips, logged_at: morning + 2h },
+    Trips { ..five_trips, span: Span { from: morning, to: morning + 2h } },
   ] {
-    expect not is_allowed(olive, state => state.trips.put("2", dishonest))
+    expect not is_allowed(olive, state => add_trips(edit state, "3", dishonest))
   }
+
+  expect not is_allowed(olive, state => {
+    state.trips.put("3", Trips { ..five_trips, void: void_by(olive) })
+    recount(edit state, -5, -5)
+  })
 }
 
 test "only trips change a component's counts" {
-  wheel = small_park().component("wheel-1")
-  recounted = LastInspection { id: "1", outcome: :failed, at: morning, cycles_since: 9 }
-  for changed in [
-    Component { ..wheel, cycles: 0 },
-    Component { ..wheel, last_inspection: recounted },
-  ] {
-    expect not is_allowed(mia, state => state.components.put("wheel-1", changed))
-    expect is_allowed(olive, state => {
-      add_trips(edit state, "2", "olive")
-      state.components.put("wheel-1", changed)
-    })
+  for person in [olive, mia, sue] {
+    expect not is_allowed(person, state => recount(edit state, -5, 0))
+    expect not is_allowed(person, state => recount(edit state, 0, -5))
   }
 }
 
+test "logging adds an entry's trips once to each count, and voiding takes them off once" {
+  (in_life, since_inspection) = (each(0, 4, 5, 10), each(0, 4, 5))
+  is_exact = in_life == 5 and since_inspection == 5
+  expect is_exact == is_allowed(olive, state => {
+    state.trips.put("3", five_trips)
+    recount(edit state, in_life, since_inspection)
+  })
+
+  expect is_exact == is_allowed(sue, state => {
+    state.trips.put("2", Trips { ..five_trips, void: void_by(sue) })
+    recount(edit state, -in_life, -since_inspection)
+  })
+}
+
+test "an entry's trips go to no component that didn't make them" {
+  expect not is_allowed(olive, state => {
+    add_trips(edit state, "3", five_trips)
+    expect state.components.update("spare", spare => { spare.cycles += 5 })
+  })
+
+  elsewhere = Trips { ..five_trips, vehicle: "car-2" }
+  expect is_allowed(olive, state => state.trips.put("3", elsewhere))
+  expect not is_allowed(olive, state => add_trips(edit state, "3", elsewhere))
+}
+
+test "two entries can't share one count, and a void can't bring longer intervals" {
+  expect not is_allowed(olive, state => {
+    add_trips(edit state, "3", five_trips)
+    state.trips.put("4", five_trips)
+  })
+
+  expect not is_allowed(sue, state => {
+    void_trips(edit state, void_by(sue))
+    edit_wheel(edit state, wheel => { wheel.intervals.cycles = 101 })
+  })
+}
+
 fn void_trips(edit state: State, void: Void) {
-  expect state.trips.update("1", entry => { entry.void = void })
+  state.trips.put("2", Trips { ..five_trips, void })
+  recount(edit state, -5, -5)
 }
 
 fn void_inspection(edit state: State, void: Void) {
