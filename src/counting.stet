@@ -137,7 +137,7 @@ fn differs_by(fewer: Component, more: Component, in_life: Size, since_inspection
 }
 
 // Whether the component was on the trips' vehicle from their start to their end.
-spec fn was_fitted(state: State, component_id: Str, trips: Trips) -> Bool {
+pub spec fn was_fitted(state: State, component_id: Str, trips: Trips) -> Bool {
   any move_id: Text {
     state.moves.row((component_id, move_id)) is some(move)
       and move.vehicle == trips.vehicle

@@ -5,8 +5,9 @@ import json { Json }
 import server/http { Created, Reply, Request, Response, SignedIn }
 import server/verbs { Verbs }
 import ./access
+import ./counting { was_fitted }
 import ./paging { Listing, PageQuery, listing }
-import ./state { database, Move, State, Tag }
+import ./state { database, Move, State, Tag, Trips }
 import ./times { past_time }
 
 pub fn add_routes(edit router: http.Router<Text>) {
@@ -48,30 +49,75 @@ fn record(caller: SignedIn<Text>, request: Request, component_id: Str, new: NewM
 
     id = tx.new_id()
     move = Move { vehicle, at, by: tx.user_id, recorded_at: tx.now }
-    check_no_trips_since(state, vehicle, at)
-    end_earlier_moves(edit state, component_id, at)
-    state.moves.insert((component_id, id), move)
+    for vehicle_id in vehicles_affected(state, component_id, move) {
+      check_no_trips_since(state, vehicle_id, at)
+    }
+
+    add_move(edit state, component_id, id, move)
     Created(view(id, move)).respond()
   })
 }
 
-// A new move says where the component has been ever since `at`, whatever was recorded before.
-fn end_earlier_moves(edit state: State, component_id: Str, at: Moment) {
-  for key in state.moves.all().under(component_id).keys() {
-    var earlier = state.listed_move(key)
-    if not earlier.lasts_past(at) { continue }
+// The vehicle that the move names, and those that the component was thought to be on since.
+fn vehicles_affected(state: State, component_id: Str, move: Move) -> List<Text> {
+  claim every id: Text { result.has(id) == is_affected(state, component_id, move, id) }
 
-    check_no_trips_since(state, earlier.vehicle, at)
+  earlier = moves_overridden(state, component_id, move.at).map(key => state.listed_move(key))
+  (earlier + [move]).filter_map(each => each.vehicle)
+}
+
+// The keys of the component's moves that hadn't ended by `at`.
+fn moves_overridden(state: State, component_id: Str, at: Moment) -> List<(Text, Text)> {
+  claim every key: (Text, Text) {
+    result.has(key)
+      == (key.0 == component_id and state.moves.row(key) is some(move) and move.lasts_past(at))
+  }
+
+  state.moves.all().under(component_id).keys().filter(key => state.listed_move(key).lasts_past(at))
+}
+
+// A new move says where the component has been ever since `at`, whatever was recorded before.
+fn add_move(edit state: State, component_id: Str, id: Str, move: Move) {
+  require move.until is none
+  claim every component: Text, vehicle: Text, moment: Moment {
+    was_on(state, component, vehicle, moment)
+      == if component == component_id and moment >= move.at {
+        move.vehicle == vehicle
+      } else {
+        was_on(old state, component, vehicle, moment)
+      }
+  }
+
+  // No trips change hands, unless they're ones that `record` looks for.
+  claim every component: Text, trips: Trips {
+    if trips.span.to <= move.at or not is_affected(old state, component_id, move, trips.vehicle) {
+      was_fitted(state, component, trips) == was_fitted(old state, component, trips)
+    }
+  }
+
+  end_earlier_moves(edit state, component_id, move.at)
+  state.moves.insert((component_id, id), move)
+}
+
+fn end_earlier_moves(edit state: State, component_id: Str, at: Moment) {
+  claim every key: (Text, Text) {
+    if key.0 == component_id and (old state).moves.row(key) is some(move) and move.lasts_past(at) {
+      state.moves.row(key) == Move { ..move, until: max(move.at, at) }
+    } else {
+      state.moves.row(key) == (old state).moves.row(key)
+    }
+  }
+
+  for key in moves_overridden(state, component_id, at) {
+    var earlier = state.listed_move(key)
     earlier.until = max(earlier.at, at)
     state.moves.put(key, earlier)
   }
 }
 
 // Such trips were counted for the components that were thought to be fitted at the time.
-fn check_no_trips_since(state: State, vehicle: Text?, at: Moment) {
-  vehicle_id = vehicle else return
-  since = state.trips.all_by(it => it.ended).under(vehicle_id).after((vehicle_id, at))
-  if since.limit(1).count() > 0 {
+fn check_no_trips_since(state: State, vehicle_id: Str, at: Moment) {
+  if state.has_trips_since(vehicle_id, at) {
     fail error.conflict(
       "a vehicle that this affects has trips logged after {at}, which have to be voided first",
       code: "trips_logged_since",
@@ -90,4 +136,23 @@ fn list(
     newest_first = state.moves.all().under(component_id).reversed()
     listing(newest_first.page(query.cursor, query.limit, ((_, id), move) => view(id, move)))
   })
+}
+
+// The terms of the claims above.
+
+spec fn was_on(state: State, component_id: Str, vehicle_id: Str, moment: Moment) -> Bool {
+  any move_id: Text {
+    state.moves.row((component_id, move_id)) is some(move)
+      and move.vehicle == vehicle_id
+      and move.at <= moment
+      and if move.until is some(until) { moment < until }
+  }
+}
+
+spec fn is_affected(state: State, component_id: Str, new: Move, vehicle_id: Str) -> Bool {
+  new.vehicle == vehicle_id or any move_id: Text {
+    state.moves.row((component_id, move_id)) is some(move)
+      and move.vehicle == vehicle_id
+      and if move.until is some(until) { move.at < until and new.at < until }
+  }
 }

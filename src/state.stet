@@ -183,3 +183,8 @@ pub fn State.vehicle_of(self, component_id: Str) -> Text? {
   (_, move) = try @moves.find(it => it.current_of, component_id)
   move.vehicle
 }
+
+// Whether any of the vehicle's entries that still count ended after `moment`.
+pub fn State.has_trips_since(self, vehicle_id: Str, moment: Moment) -> Bool {
+  @trips.all_by(it => it.ended).under(vehicle_id).after((vehicle_id, moment)).limit(1).count() > 0
+}

@@ -107,3 +107,30 @@ test "trips under a clock that was set back count toward the next inspection" {
     expect faults("wheel-1") == "[]" and cycles_since("wheel-1") == 0
   })
 }
+
+test "a late move isn't refused for trips on a vehicle that the component had already left" {
+  with_comet(() => {
+    _ = run_for_an_hour("car-1", 10)
+    left_at = now()
+    expect move("wheel-1", none).status() == 201
+    _ = run_for_an_hour("car-1", 20)
+
+    expect move("wheel-1", "car-2", left_at - 1ms).text_at("error") == "trips_logged_since"
+    expect move("wheel-1", "car-2", left_at + each(0s, 30m)).status() == 201
+    expect cycles("wheel-1") == 10
+  })
+}
+
+test "a late move is refused for trips on a vehicle that the component was only on in between" {
+  with_comet(() => {
+    opening = now()
+    move_clock(1h)
+    expect move("wheel-1", "car-2").status() == 201
+    entry = run_for_an_hour("car-2", 10)
+    expect move("wheel-1", none).status() == 201
+
+    expect move("wheel-1", "car-1", opening).text_at("error") == "trips_logged_since"
+    expect void_as(supervisor(), entry).status() == 200
+    expect move("wheel-1", "car-1", opening).status() == 201
+  })
+}
