@@ -95,18 +95,23 @@ fn add_move(edit state: State, component_id: Str, id: Str, move: Move) {
     }
   }
 
+  // What the store's rules need to know.
+  claim state.moves.row((component_id, id)) == move
+    and (old state).moves.row((component_id, id)) is none
+  claim state.moves.count_in(:under(component_id))
+    > (old state).moves.count_in(:under(component_id))
+  claim every key: (Text, Text) {
+    if key != (component_id, id) { is_ended_at(old state, state, key, component_id, move.at) }
+  }
+
   end_earlier_moves(edit state, component_id, move.at)
   state.moves.insert((component_id, id), move)
 }
 
 fn end_earlier_moves(edit state: State, component_id: Str, at: Moment) {
-  claim every key: (Text, Text) {
-    if key.0 == component_id and (old state).moves.row(key) is some(move) and move.lasts_past(at) {
-      state.moves.row(key) == Move { ..move, until: max(move.at, at) }
-    } else {
-      state.moves.row(key) == (old state).moves.row(key)
-    }
-  }
+  claim every key: (Text, Text) { is_ended_at(old state, state, key, component_id, at) }
+  claim state.moves.count_in(:under(component_id))
+    == (old state).moves.count_in(:under(component_id))
 
   for key in moves_overridden(state, component_id, at) {
     var earlier = state.listed_move(key)
@@ -154,5 +159,20 @@ spec fn is_affected(state: State, component_id: Str, new: Move, vehicle_id: Str)
     state.moves.row((component_id, move_id)) is some(move)
       and move.vehicle == vehicle_id
       and if move.until is some(until) { move.at < until and new.at < until }
+  }
+}
+
+// The move under `key` is overridden from `at` if it's the component's, and is otherwise as it was.
+spec fn is_ended_at(
+  before: State,
+  after: State,
+  key: (Text, Text),
+  component_id: Str,
+  at: Moment,
+) -> Bool {
+  if key.0 == component_id and before.moves.row(key) is some(move) {
+    after.moves.row(key) == move.overridden_from(at)
+  } else {
+    after.moves.row(key) == before.moves.row(key)
   }
 }

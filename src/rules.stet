@@ -39,13 +39,43 @@ pub State is saved_state.Stored {
 
     moves_stay = moves.all_changes(before.moves, (_, was, now) => match (was, now) {
       (_, none) => false
-      (none, some(made)) => made.by == tx.user_id and access.may(tx, :move)
+      (none, some(made)) => made.by == tx.user_id
+        and made.recorded_at == tx.now
+        and made.at <= tx.now
+        and made.until is none
+        and access.may(tx, :move)
       (some(open), some(ended)) =>
         open == Move { ..ended, until: open.until } and access.may(tx, :move)
     })
 
     kept_moves = tx.keeps_rule("only mechanics record moves, which stay on record", moves_stay)
     proved require kept_moves
+
+    // A component has one new move at most, since `current_of` is a unique index.
+    ends_by_move = moves.all_changes(before.moves, (key, was, now) => {
+      if was is not none {
+        return moves.count_under(key.0) > before.moves.count_under(key.0)
+      }
+
+      made = now else return true
+      before.moves.all().under(key.0).keys().all(other => {
+        moves.get(other) == before.listed_move(other).overridden_from(made.at)
+      })
+    })
+
+    kept_ends = tx.keeps_rule("a move ends just when a later one takes over", ends_by_move)
+    proved require kept_ends
+
+    // So the components that an entry was counted for are those that the moves still show.
+    spares_trips = moves.all_changes(before.moves, (_, was, now) => {
+      move = now else return true
+      vehicle_id = move.vehicle else return true
+      changed_from = if was is none { move.at } else { move.until else move.at }
+      not after.has_trips_since(vehicle_id, changed_from)
+    })
+
+    // A proof doesn't know what an index on disk holds, so this one is only checked.
+    tx.guard_rule("no move reaches back into trips that have been counted", spares_trips)
 
     inspections_stay = inspections.all_changes(
       before.inspections,
@@ -170,4 +200,10 @@ inline fn is_counted(before: State, after: State, entry_id: Str, entry: Trips) -
         counting.has_given_back(earlier, later, entry_id, entry)
       }
     })
+}
+
+// A move as it has to stand once a later one says where its component has been since `moment`.
+pub fn Move.overridden_from(self, moment: Moment) -> Move {
+  end = max(@at, moment)
+  Move { ..self, until: min(@until else end, end) }
 }

@@ -28,7 +28,14 @@ fn small_park() -> State {
   intervals = Intervals { days: 7, cycles: 100 }
   state.components.insert("wheel-1", Component { kind: "wheel", intervals, cycles: 50 })
   state.components.insert("spare", Component { kind: "wheel", intervals, cycles: 50 })
-  state.moves.insert(("wheel-1", "1"), wheel_fitted)
+  state.moves.insert(("wheel-1", "1"), Move {
+    ..wheel_fitted,
+    vehicle: "car-2",
+    at: morning - 1h,
+    until: morning,
+  })
+
+  state.moves.insert(("wheel-1", "2"), wheel_fitted)
   add_inspection(edit state, "1", wheel_failed)
   add_trips(edit state, "2", five_trips)
   state.lockouts.insert(("comet", "1"), mias_lockout)
@@ -110,18 +117,65 @@ test "a lockout is placed and removed only by its own mechanic" {
   }
 }
 
+const wheel_refitted = Move {
+  vehicle: "car-2",
+  at: morning + 1h,
+  by: "mia",
+  recorded_at: morning + 1h,
+}
+
+// Ends the wheel's time on car-1 at `until`, and records `next` if there is one.
+fn move_wheel(edit state: State, until: Moment?, next: Move?) {
+  state.moves.put(("wheel-1", "2"), Move { ..wheel_fitted, until })
+  if next is some(move) { state.moves.put(("wheel-1", "3"), move) }
+}
+
 test "only mechanics record moves, which stay on record" {
-  key = ("wheel-1", "1")
-  ended = Move { ..wheel_fitted, until: morning + 1h }
-  expect is_allowed(mia, state => state.moves.put(key, ended))
-  expect not is_allowed(sue, state => state.moves.put(key, ended))
-  expect not is_allowed(sue, state => state.moves.put(("wheel-1", "2"), Move {
-    ..ended,
+  at = wheel_refitted.at
+  expect is_allowed(mia, state => move_wheel(edit state, at, wheel_refitted))
+  expect not is_allowed(max_the_mechanic, state => move_wheel(edit state, at, wheel_refitted))
+  expect not is_allowed(sue, state => move_wheel(edit state, at, Move {
+    ..wheel_refitted,
     by: "sue",
   }))
 
-  expect not is_allowed(mia, state => state.moves.put(key, Move { ..ended, vehicle: none }))
-  expect not is_allowed(mia, state => state.moves.remove(key))
+  for dishonest in [
+    Move { ..wheel_refitted, recorded_at: morning },
+    Move { ..wheel_refitted, at: morning + 2h },
+    Move { ..wheel_refitted, until: morning + 2h },
+  ] {
+    expect not is_allowed(mia, state => move_wheel(edit state, dishonest.at, dishonest))
+  }
+
+  expect not is_allowed(mia, state => {
+    move_wheel(edit state, at, wheel_refitted)
+    expect state.moves.update(("wheel-1", "2"), move => { move.vehicle = none })
+  })
+
+  expect not is_allowed(mia, state => state.moves.remove(("wheel-1", "2")))
+}
+
+test "a move ends just when a later one takes over" {
+  expect not is_allowed(mia, state => move_wheel(edit state, morning + 1h, none))
+  expect not is_allowed(mia, state => move_wheel(edit state, none, wheel_refitted))
+  expect not is_allowed(mia, state => move_wheel(edit state, morning + 2h, wheel_refitted))
+
+  // Nor can one that had ended be given another end.
+  expect not is_allowed(mia, state => {
+    move_wheel(edit state, wheel_refitted.at, wheel_refitted)
+    until = each(none, some(morning - 30m), some(morning + 1h))
+    expect state.moves.update(("wheel-1", "1"), move => { move.until = until })
+  })
+}
+
+test "no move reaches back into trips that have been counted" {
+  at = each(morning + 30m, morning + 1h)
+  is_after_the_trips = at == five_trips.span.to
+  expect is_after_the_trips
+    == is_allowed(mia, state => move_wheel(edit state, at, Move { ..wheel_refitted, at }))
+  expect is_after_the_trips == is_allowed(mia, state => {
+    state.moves.put(("spare", "1"), Move { ..wheel_refitted, vehicle: "car-1", at })
+  })
 }
 
 test "only mechanics record inspections, which stay on record" {
