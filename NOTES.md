@@ -33,6 +33,8 @@
   give a name to a second person.
 - Trips go to the components that were fitted when they were made, however late they're logged.
 - An entry whose time spans a move on its vehicle is refused, and has to be logged in two parts.
+- While a move onto or off a vehicle is dated after the present, because the clock was set back,
+  its trips are refused (`move_in_future`). A mechanic records that move again with the right `at`.
 - An entry whose time spans an inspection counts in full toward the next one.
 - Trips are counted even if the ride was closed, or their time overlaps another entry's.
 - An inspection counts from when it's recorded, and can't be backdated.

@@ -1,11 +1,15 @@
 // Which components gain the cycles of logged trips. That goes by when the trips were made, and not
 // by when they were logged, so an entry that comes in after a swap still reaches the right ones.
 import ./faults { Fault, has_fault, is_fit_to_run }
-import ./state { Component, LastInspection, Span, State, Trips }
+import ./state { Component, LastInspection, Move, Span, State, Trips }
 
 // Returns the time of a move onto or off the vehicle in the middle of `span`. Nothing then says how
 // many of the trips that component made.
 pub fn move_during(state: State, vehicle_id: Str, span: Span) -> Moment? {
+  claim (result is none) == every key: (Text, Text) {
+    if state.moves.row(key) is some(move) and move.vehicle == vehicle_id { not divides(move, span) }
+  }
+
   for key in moves_lasting_past(state, vehicle_id, span.from) {
     move = state.listed_move(key)
     if not move.lasts_past(span.from) { continue }
@@ -14,6 +18,12 @@ pub fn move_during(state: State, vehicle_id: Str, span: Span) -> Moment? {
   }
 
   none
+}
+
+// Returns the time of such a move that's dated after `now`, because the clock has been set back.
+// Nothing then says when it really took place.
+pub fn move_after(state: State, vehicle_id: Str, now: Moment) -> Moment? {
+  move_during(state, vehicle_id, Span { from: now, to: now + forever })
 }
 
 pub fn add_cycles(edit state: State, trips: Trips) {
@@ -88,6 +98,8 @@ fn moves_lasting_past(state: State, vehicle_id: Str, moment: Moment) -> List<(Te
     }
   }
 
+  claim every key in result { state.moves.row(key)?.vehicle == vehicle_id }
+
   current = state.moves.all_with_key(it => it.current_on, vehicle_id).keys()
   current + moves_ended_after(state, vehicle_id, moment)
 }
@@ -101,6 +113,8 @@ fn moves_ended_after(state: State, vehicle_id: Str, moment: Moment) -> List<(Tex
       result.has(key)
     }
   }
+
+  claim every key in result { state.moves.row(key)?.vehicle == vehicle_id }
 
   state.moves.all_by(it => it.ended_on).under(vehicle_id).after((vehicle_id, moment)).keys()
 }
@@ -134,6 +148,12 @@ fn differs_by(fewer: Component, more: Component, in_life: Size, since_inspection
         and high == LastInspection { ..low, cycles_since: high.cycles_since }
       else => false
     }
+}
+
+// Whether the move has its component in place for a part of `span`, but not for all of it.
+spec fn divides(move: Move, span: Span) -> Bool {
+  (first, last) = (max(move.at, span.from), min(move.until else span.to, span.to))
+  first < last and (span.from < first or last < span.to)
 }
 
 // Whether the component was on the trips' vehicle from their start to their end.

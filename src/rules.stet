@@ -150,6 +150,16 @@ pub State is saved_state.Stored {
       tx.keeps_rule("only trips change a component's counts", counts_stay or not has_same_trips)
     proved require kept_counts
 
+    has_known_makers = trips.all_changes(before.trips, (_, was, now) => {
+      (none, some(logged)) = (was, now) else return true
+      counting.move_during(after, logged.vehicle, logged.span) is none
+        and counting.move_after(after, logged.vehicle, tx.now) is none
+    })
+
+    kept_makers =
+      tx.keeps_rule("trips are logged only if the moves say who made them", has_known_makers)
+    proved require kept_makers
+
     // Of two entries that are alike, the next rule couldn't tell that both were counted.
     one_entry = trips.all_changes(before.trips, (id, _, _) => {
       trips.all_changes(before.trips, (other_id, _, _) => other_id == id)

@@ -60,9 +60,9 @@ fn void_by(person: Person) -> Void {
   Void { reason: "a mistake", by: person.name, at: morning + 1h }
 }
 
-fn is_allowed(person: Person, make_edit: fn(edit State)) -> Bool {
+fn is_allowed(person: Person, now: Moment = morning + 1h, make_edit: fn(edit State)) -> Bool {
   before = small_park()
-  var after = copy before, tx = saved_state.fake_tx(person.name, morning + 1h, person.role)
+  var after = copy before, tx = saved_state.fake_tx(person.name, now, person.role)
   make_edit(edit after)
   saved_state.run_rules(before, after, edit tx)
   tx.broken_rule is none
@@ -266,6 +266,19 @@ test "an entry's trips go to no component that didn't make them" {
   elsewhere = Trips { ..five_trips, vehicle: "car-2" }
   expect is_allowed(olive, state => state.trips.put("3", elsewhere))
   expect not is_allowed(olive, state => add_trips(edit state, "3", elsewhere))
+}
+
+test "trips are logged only if the moves say who made them" {
+  spanning = Trips { ..five_trips, span: Span { from: morning - 30m, to: morning + 1h } }
+  expect not is_allowed(olive, state => state.trips.put("3", spanning))
+
+  // At this time, the wheel's move onto car-1 is in the future.
+  early = morning - 1h
+  entry = Trips { ..five_trips, span: Span { from: early - 1h, to: early }, logged_at: early }
+  expect not is_allowed(olive, now: early, state => state.trips.put("3", entry))
+  expect is_allowed(olive, now: early, state => {
+    state.trips.put("3", Trips { ..entry, vehicle: "car-3" })
+  })
 }
 
 test "two entries can't share one count, and a void can't bring longer intervals" {

@@ -49,6 +49,13 @@ fn log(caller: SignedIn<Text>, request: Request, vehicle_id: Str, new: NewTrips)
       )
     }
 
+    if counting.move_after(state, vehicle_id, tx.now) is some(at) {
+      fail error.conflict(
+        "a move is dated {at}, which is in the future, so a mechanic has to correct its time first",
+        code: "move_in_future",
+      )
+    }
+
     id = tx.new_id()
     trips = Trips { vehicle: vehicle_id, count: new.count, span, by: tx.user_id, logged_at: tx.now }
     state.trips.insert(id, trips)

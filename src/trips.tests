@@ -1,4 +1,4 @@
-import server/scenarios { move_clock }
+import server/scenarios { day, move_clock }
 import ./park {
   cycles, cycles_since, faults, inspect, lock_out, log_trips, may_open, mechanic, move, now,
   operator, run_for_an_hour, supervisor, void_as, with_comet,
@@ -132,5 +132,24 @@ test "a late move is refused for trips on a vehicle that the component was only 
     expect move("wheel-1", "car-1", opening).text_at("error") == "trips_logged_since"
     expect void_as(supervisor(), entry).status() == 200
     expect move("wheel-1", "car-1", opening).status() == 201
+  })
+}
+
+test "a move under a clock that ran fast doesn't let a component miss its trips" {
+  with_comet(() => {
+    swap = now()
+    move_clock(day * 365)
+    expect move("wheel-1", "car-2").status() == 201
+    move_clock(day * -365 + 1h)
+
+    // Going by the recorded times, the wheel wouldn't gain car-2's trips for a year.
+    for car in ["car-1", "car-2"] {
+      expect log_trips(car, 100, swap).text_at("error") == "move_in_future"
+    }
+
+    expect move("wheel-1", "car-2", swap).status() == 201
+    expect log_trips("car-1", 7, swap).status() == 201
+    expect log_trips("car-2", 100, swap).status() == 201
+    expect cycles("wheel-1") == 100 and faults("wheel-1") == `["overdue_by_cycles"]`
   })
 }
