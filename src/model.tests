@@ -3,20 +3,22 @@
 import json { Json }
 import server/scenarios { kill, move_clock, start }
 import ./park {
-  add_ride, clearance, cycles, inspect, lock_out, log_trips, mechanic, move, now, person,
+  add_ride, clearance, inspect, lock_out, log_trips, mechanic, move, now, operator, person,
   supervisor, void_as, with_comet,
 }
 
 type Number = Int where 1 <= it <= 2  // of a wheel or a car
 type Hours = Int where 0 <= it <= 3
 type Pick = Int where 0 <= it <= 3
-type Count = Int where 1 <= it <= 3  // in fifties
+type Count = Int where 1 <= it <= 3  // Cycles are in fifties.
 type RideName = comet | meteor
 type Staff = mia | max | sue
 
 type Step =
   | wait_hours(Hours)
   | wait_half_a_week
+  | set_clock_back(Hours)
+  | set_intervals(wheel: Number, is_weekly: Bool, cycles: Count)
   | move_wheel(wheel: Number, car: Number?, ago: Hours)
   | move_car(car: Number, ride: RideName?)
   | log(car: Number, count: Count, ended_ago: Hours, extra_length: Hours)
@@ -30,13 +32,27 @@ type Step =
 type Steps = List<Step> where it.size <= 30
 
 data Moved { wheel: Int, car: Number?, hour: Int }
-data Logged { path: Text, car: Int, count: Int, from: Int, to: Int }
+
+data Logged {
+  path: Text,
+  car: Int,
+  count: Int,
+  from: Int,
+  to: Int,
+  hour: Int,
+  inspections_before: Int,
+}
+
+data Limits { days: Int = 7, cycles: Int = 100 }
+Limits is Json
+
 data Inspected { path: Text, wheel: Int, has_passed: Bool, hour: Int, is_void: Bool = false }
 data Locked { path: Text, by: Staff, ride: RideName }
 
 type Model {
   hour: Int = 0,
   ride_of_car: Map<Int, RideName?> = Map(),
+  limits_of_wheel: Map<Int, Limits> = Map.of_pairs([(1, Limits {}), (2, Limits {})]),
   moves: List<Moved> = [],
   trips: List<Logged> = [],
   inspections: List<Inspected> = [],
@@ -47,25 +63,58 @@ fn Model.car_of(self, wheel: Int, hour: Int) -> Number? {
   (try @moves.last_where(moved => moved.wheel == wheel and moved.hour <= hour)).car
 }
 
-fn Model.cycles_after(self, wheel: Int, hour: Int) -> Int {
-  var total = 0
+fn Model.place_of(self, wheel: Int) -> Number? { @car_of(wheel, Int.max_value()) }
+
+fn Model.was_on_since(self, wheel: Int, car: Int, hour: Int) -> Bool {
+  @car_of(wheel, hour) == car
+    or @moves.any(moved => moved.hour > hour and @car_of(wheel, moved.hour) == car)
+}
+
+// When a wheel was put on the car or taken off it, by a move that no later one has overridden.
+fn Model.hours_of_moves(self, car: Int) -> List<Int> {
+  var hours = List<Int>()
+  for i, moved in @moves {
+    Moved { wheel, hour, .. } = moved
+    if @moves[i + 1..].any(later => later.wheel == wheel and later.hour <= hour) { continue }
+    if moved.car == car or @car_of(wheel, hour - 1) == car { hours.push(hour) }
+  }
+
+  hours
+}
+
+// The entries whose trips the wheel made, going by the moves as they stand now.
+fn Model.trips_of(self, wheel: Int) -> List<Logged> {
+  var made = List<Logged>()
   for entry in @trips {
     was_fitted = @car_of(wheel, entry.from) == entry.car
     for later in entry.from..entry.to { expect (@car_of(wheel, later) == entry.car) == was_fitted }
-    if was_fitted and entry.to > hour { total += entry.count }
+    if was_fitted { made.push(entry) }
   }
 
-  total
+  made
+}
+
+// Its position in `inspections`.
+fn Model.last_inspection(self, wheel: Int) -> Int {
+  @inspections.find_last_where(each => each.wheel == wheel) else panic("both start inspected")
+}
+
+fn Model.cycles_since(self, wheel: Int) -> Int {
+  last = @last_inspection(wheel)
+  hour = @inspections[last].hour
+  logged_since = @trips_of(wheel).filter(entry => entry.inspections_before > last)
+  logged_since.filter(entry => entry.to > hour or entry.hour < hour).sum(entry => entry.count)
 }
 
 fn Model.faults(self, wheel: Int) -> List<Text> {
-  last = @inspections.last_where(each => each.wheel == wheel) else panic("both start inspected")
+  (last, limits) = (@inspections[@last_inspection(wheel)], @limits_of_wheel[wheel])
   if last.is_void { return ["not_inspected"] }
 
   var faults = List<Text>()
   if not last.has_passed { faults.push("failed_inspection") }
-  if @hour - last.hour >= 7 * 24 { faults.push("overdue_by_days") }
-  if @cycles_after(wheel, last.hour) >= 100 { faults.push("overdue_by_cycles") }
+  if @hour - last.hour >= limits.days * 24 { faults.push("overdue_by_days") }
+  if @cycles_since(wheel) >= limits.cycles { faults.push("overdue_by_cycles") }
+  if last.hour > @hour { faults.push("inspected_in_future") }
   faults
 }
 
@@ -79,13 +128,25 @@ fn Model.take_step(edit self, step: Step, zero: Moment) {
   match step {
     :wait_hours(hours) => @pass_hours(hours)
     :wait_half_a_week => @pass_hours(84)
+    :set_clock_back(hours) => @pass_hours(-hours)
+    :set_intervals(wheel, is_weekly, fifties) => {
+      limits = Limits { days: if is_weekly { 7 } else { 3 }, cycles: fifties * 50 }
+      expect supervisor().put("/components/wheel-{wheel}/intervals", json.encode(limits)).status()
+        == 200
+      @limits_of_wheel[wheel] = limits
+    }
     :move_wheel(wheel, car, ago) => {
       hour = @hour - ago
       reply = move("wheel-{wheel}", car.map(n => "car-{n}"), zero + 1h * hour)
-      if reply.status() == 201 {
-        @moves.push(Moved { wheel, car, hour })
+      is_too_late = @trips.any(entry => {
+        entry.to > hour and (entry.car == car or @was_on_since(wheel, entry.car, hour))
+      })
+
+      if is_too_late {
+        expect reply.text_at("error") == "trips_logged_since"
       } else {
-        expect reply.text_at("error") == "trips_logged_since" and @trips.any(each => each.to > hour)
+        expect reply.status() == 201
+        @moves.push(Moved { wheel, car, hour })
       }
     }
     :move_car(car, ride) => {
@@ -98,11 +159,16 @@ fn Model.take_step(edit self, step: Step, zero: Moment) {
       (count, to) = (fifties * 50, @hour - ended_ago)
       from = to - 1 - extra_length
       reply = log_trips("car-{car}", count, zero + 1h * from, zero + 1h * to)
-      if reply.status() == 201 {
-        path = "/vehicles/car-{car}/cycles/{reply.text_at("id")}"
-        @trips.push(Logged { path, car, count, from, to })
+      move_hours = @hours_of_moves(car)
+      if move_hours.any(hour => from < hour < to) {
+        expect reply.text_at("error") == "spans_move"
+      } else if move_hours.any(hour => hour > @hour) {
+        expect reply.text_at("error") == "move_in_future"
       } else {
-        expect reply.text_at("error") == "spans_move" and @moves.any(each => from < each.hour < to)
+        expect reply.status() == 201
+        path = "/vehicles/car-{car}/cycles/{reply.text_at("id")}"
+        inspections_before = @inspections.size
+        @trips.push(Logged { path, car, count, from, to, hour: @hour, inspections_before })
       }
     }
     :void_trips(pick) => if pick < @trips.size {
@@ -135,6 +201,19 @@ fn Model.take_step(edit self, step: Step, zero: Moment) {
   }
 }
 
+data Wheel is Json { vehicle: Text?, cycles: Int, last_inspection: Since?, faults: List<Text> }
+data Since { cycles_since: Int }
+
+fn Model.wheel(self, wheel: Int) -> Wheel {
+  is_void = @inspections[@last_inspection(wheel)].is_void
+  Wheel {
+    vehicle: @place_of(wheel).map(n => "car-{n}"),
+    cycles: @trips_of(wheel).sum(entry => entry.count),
+    last_inspection: if is_void { none } else { Since { cycles_since: @cycles_since(wheel) } },
+    faults: @faults(wheel),
+  }
+}
+
 data Answer is Json {
   may_open: Bool,
   lockouts: List<NamedLockout>,
@@ -150,7 +229,7 @@ fn Model.answer(self, ride: RideName) -> Answer {
   var faulty_components = List<NamedWheel>()
   for car in 1..=2 {
     for wheel in 1..=2 {
-      is_on_ride = @car_of(wheel, @hour) == car and @ride_of_car[car] == ride
+      is_on_ride = @place_of(wheel) == car and @ride_of_car[car] == ride
       faults = @faults(wheel)
       if is_on_ride and not faults.is_empty() {
         faulty_components.push(NamedWheel { id: "wheel-{wheel}", faults })
@@ -180,7 +259,8 @@ test "the server agrees with a plain model" (steps: Steps) with scenarios {
     for step in steps {
       model.take_step(step, zero)
       for wheel in 1..=2 {
-        expect cycles("wheel-{wheel}") == model.cycles_after(wheel, Int.min_value())
+        expect json.decode<Wheel>(operator().get("/components/wheel-{wheel}").body)
+          == model.wheel(wheel)
       }
 
       for ride in RideName.all {
