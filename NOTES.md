@@ -12,6 +12,9 @@
 - **May a ride open with parts missing?** Nothing records which parts a vehicle needs, so taking a
   bad component off clears its cause, and a ride with no components on record may open. Each answer
   says how many components were checked.
+- **Should trips be refused while a move is dated in the future?** That happens when a fast clock is
+  put right, and the moves then can't say who made them. We refuse, so the vehicle's counts stand
+  still, and its ride may still be cleared, until a mechanic corrects the move and they're logged.
 
 ## Rules that must always hold
 

@@ -66,26 +66,52 @@ a day. `GET /healthz` needs no token.
 
 ## What's proved, and what's only tested
 
-Proved, trusting the server library and its store:
+The proofs trust the server library and its store.
 
-- No route lets anyone change or remove a lockout but the person who placed it.
+Proved of every change, whichever route makes it, and also checked as it's saved (src/rules.stet):
+
+- Nobody changes or removes a lockout but the person who placed it.
+- Each change takes the role that src/access.stet gives it. That includes changing a component's
+  intervals and taking a vehicle off its ride.
+- A component's last inspection is only ever replaced by a new one that a mechanic records, or by
+  none when it's voided. A new one takes effect at once, and a voided one stops counting.
+- A component's counts change only when trips are logged or voided, so never by a move. The count
+  since an inspection also starts from zero at the next one.
+- Logging an entry adds its trips once to each component that the recorded moves put on that vehicle
+  throughout, and to no other. They count toward the next inspection too, unless they had ended by
+  the last one and the clock isn't behind it.
+- Voiding an entry subtracts its trips once from those components, and from no other. They come off
+  the count since an inspection on the same terms, and only if the entry's id is the later one. The
+  library gives out ids in order.
+- No entry is logged that spans a move on its vehicle, or while such a move is dated in the future.
+- A move's end changes only when a new move of that component takes over, and only to that time, or
+  to its own start if that's later. An end never moves later.
+- No equipment, lockout, move, inspection or entry of trips is deleted.
+
+Proved of the functions that the routes call:
+
 - Going by the stored records, a ride is cleared exactly when it has no lockout and every fitted
   component passed its last inspection, which isn't dated in the future, and is within both
   intervals. A refusal names every lockout and every fault, and no others.
-- A component's last inspection is only ever replaced by a new one that a mechanic records, or by
-  none. A new one takes effect at once, and a voided one stops counting.
-- A component's counts change only when trips are logged or voided, so never by a move. The count
-  since an inspection also starts from zero at the next one.
-- Counting an entry adds its trips once to each component that the recorded moves put on that
-  vehicle throughout, and to no other. That includes the count since the last inspection, if the
-  trips ended after it. Taking an entry back subtracts them from those components' lifetime counts.
-- No route deletes equipment, or a lockout, move, inspection or entry of trips.
+- Logging trips never clears a component. Voiding them clears no fault but `overdue_by_cycles`, and
+  voiding a newly logged entry puts its components back exactly as they were.
+- A move puts its component in the new place from its time on. It changes nothing before that time,
+  and nothing for another component.
+- The vehicles whose trips can refuse a move are just the one that it names and those that the
+  component was on since its time. Only those vehicles' later trips could change hands.
+
+Checked as each change is saved, but not proved, since it reads an index on disk:
+
+- No move reaches back into trips that have been counted. This is what keeps a component's counts in
+  step with the moves as they finally stand. That the counts equal the sum of all its entries is
+  only tested.
 
 Only tested, by examples, against a plain model of the spec, and under simulated crashes and races:
 
-- Signing in, which role may do what, and the JSON of requests and replies.
-- That a request saves what it asked for, and that the routes count or take back each entry once.
-- That a move ends the earlier ones at the right time, and the refusal of trips that span a move, or
-  of a move that's backdated into counted trips.
-- How a voided entry, or a late one from before an inspection, affects the count since then.
+- Signing in, that src/access.stet gives each job to the right role, and the JSON of requests and
+  replies.
+- That a valid request is accepted, and saves what it asked for.
 - That acknowledged writes outlast a crash, and that a retry doesn't count twice.
+- That a lockout, a failed inspection and the voiding of an inspection are accepted when the disk is
+  nearly full (test/full_store.stet). No test fills the memory, and a disk that takes no writes at
+  all refuses these too.
