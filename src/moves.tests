@@ -1,6 +1,7 @@
 import server/scenarios { wait }
 import ./park {
-  add_component, add_ride, add_vehicle, mechanic, move, now, operator, supervisor, with_server,
+  add_component, add_ride, add_vehicle, inspect, may_open, mechanic, move, now, operator,
+  supervisor, with_server,
 }
 
 with scenarios
@@ -53,5 +54,20 @@ test "a backdated move overrides what was recorded for the time since" {
     expect place_of_wheel() == `"car-2"` and moves.json_at("items.0.until") == "null"
     expect moves.text_at("items.1.until") == moves.text_at("items.1.at")
     expect moves.text_at("items.2.until") == moves.text_at("items.0.at")
+  })
+}
+
+test "a removal that's recorded late doesn't hide a failed wheel that was fitted since" {
+  with_two_cars(() => {
+    expect move("wheel-1", "car-1").status() == 201
+    wait(1h)
+    taken_off = now()
+    wait(1h)
+    expect move("wheel-1", "car-2").status() == 201
+    _ = inspect("wheel-1", "failed")
+
+    late = move("wheel-1", none, at: taken_off)
+    expect not may_open("comet") and place_of_wheel() == `"car-2"`
+    expect late.text_at("error") == "moved_since"
   })
 }
