@@ -71,3 +71,28 @@ test "a removal that's recorded late doesn't hide a failed wheel that was fitted
     expect late.text_at("error") == "moved_since"
   })
 }
+
+type Car = Int where 1 <= it <= 2
+type HoursAgo = Int where 0 <= it <= 4
+data TrueMove { car: Car?, ago: HoursAgo }
+type TrueMoves = List<TrueMove> where it.size <= 8
+
+// Of a removal and a fitting at the same time, the fitting has to have come second.
+fn TrueMove.order(self) -> (Int, Bool) { (-@ago, @car is not none) }
+
+test "in whatever order moves are recorded, a component is where the latest put it" (
+  moves: TrueMoves,
+) {
+  with_two_cars(() => {
+    start = now()
+    var accepted = List<TrueMove>()
+    for made in moves {
+      reply = move("wheel-1", made.car.map(n => "car-{n}"), at: start - 1h * made.ago)
+      if accepted.all(other => other.order() < made.order()) { expect reply.status() == 201 }
+      if reply.status() == 201 { accepted.push(made) }
+
+      latest = accepted.max_by(each => each.order()) else panic("the first move is accepted")
+      expect place_of_wheel() == (latest.car.map(n => json.quote("car-{n}")) else "null")
+    }
+  })
+}
