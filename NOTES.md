@@ -37,7 +37,7 @@
 - Trips go to the components that were fitted when they were made, however late they're logged.
 - An entry whose time spans a move on its vehicle is refused, and has to be logged in two parts.
 - While a move onto or off a vehicle is dated after the present, because the clock was set back,
-  its trips are refused (`move_in_future`). A mechanic records that move again with the right `at`.
+  its trips are refused (`move_in_future`). A mechanic corrects that move with the right `at`.
 - An entry whose time spans an inspection counts in full toward the next one.
 - Trips are counted even if the ride was closed, or their time overlaps another entry's.
 - An inspection counts from when it's recorded, and can't be backdated.
@@ -46,9 +46,12 @@
   until the component is inspected again or the clock catches up.
 - Trips that are logged while the clock is behind a component's last inspection count toward the
   next one, whatever their times.
-- A mistaken move is corrected by another with `at`, which overrides all that was recorded for that
-  component from then on. Trips logged since on the vehicles concerned have to be voided first, and
-  logged again afterward.
+- A move with `at` is refused (`moved_since`) if the component has a later move, or was fitted at
+  that same time, unless it has `is_correction`.
+- A correction overrides all that was recorded for that component from its `at` on, so any later
+  move that was right has to be recorded again.
+- Before a late move or a correction, trips logged since on the vehicles concerned have to be
+  voided, and they're logged again afterward.
 - A vehicle takes its components with it to another ride. On no ride, they keep no ride closed.
 - New intervals apply at once, so longer ones can clear an overdue component. The server's log
   records who changed them, and from what.

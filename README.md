@@ -47,7 +47,7 @@ as $OLIVE /rides/comet/clearance    # "may_open":false, naming the lockout and t
 | `POST /components` | supervisor | `id`, `kind`, `intervals`, optional `cycles` already made |
 | `PUT /components/:id/intervals` | supervisor | `days`, `cycles` |
 | `PUT /vehicles/:id/ride` | mechanic | `ride`, or null for none |
-| `POST /components/:id/moves` | mechanic | `vehicle`, or null for none, and optional `at` |
+| `POST /components/:id/moves` | mechanic | `vehicle`, or null for none, and optional `at` and `is_correction` |
 | `POST /components/:id/inspections` | mechanic | `outcome` (`passed` or `failed`), optional `note` |
 | `POST /components/:id/inspections/:entry/void` | mechanic | `reason` |
 | `POST /vehicles/:id/cycles` | operator | `count`, `from`, optional `to` |
@@ -111,6 +111,7 @@ Only tested, by examples, against a plain model of the spec, and under simulated
 - Signing in, that src/access.stet gives each job to the right role, and the JSON of requests and
   replies.
 - That a valid request is accepted, and saves what it asked for.
+- That a move which is recorded late overrides no later one, unless it's sent as a correction.
 - That acknowledged writes outlast a crash, and that a retry doesn't count twice.
 - That a lockout, a failed inspection and the voiding of an inspection are accepted when the disk is
   nearly full (test/full_store.stet). No test fills the memory, and a disk that takes no writes at

@@ -5,9 +5,9 @@ import server/access_test { Customer }
 import server/request_search
 import server/scenarios { Reply, anonymous, move_clock, power_loss, reload_config, start }
 import ./park {
-  add_component, add_ride, add_vehicle, clearance, cycles, inspect, lock_out, log_trips, may_open,
-  mechanic, move, now, operator, other_mechanic, person, run_for_an_hour, staff_file, supervisor,
-  void_as, with_comet, with_server,
+  add_component, add_ride, add_vehicle, clearance, correct_move, cycles, inspect, lock_out,
+  log_trips, may_open, mechanic, move, now, operator, other_mechanic, person, run_for_an_hour,
+  staff_file, supervisor, void_as, with_comet, with_server,
 }
 
 with scenarios
@@ -110,6 +110,9 @@ fn set_up_ride(name: Str) -> Customer {
   add_vehicle(car, name)
   add_component(wheel)
   expect move(wheel, car).status() == 201
+  removal = `{"vehicle":null,"is_correction":false}`
+  expect mechanic().post("/components/{wheel}/moves", removal).status() == 201
+  expect correct_move(wheel, car, now() - 1h).status() == 201
   expect void_as(mechanic(), inspect(wheel, "failed")).status() == 200
   expect void_as(supervisor(), run_for_an_hour(car, 5)).status() == 200
   expect mechanic().delete(lock_out(mechanic(), name)).status() == 204

@@ -3,8 +3,8 @@
 import json { Json }
 import server/scenarios { kill, move_clock, start }
 import ./park {
-  add_ride, clearance, inspect, lock_out, log_trips, mechanic, move, now, operator, person,
-  supervisor, void_as, with_comet,
+  add_ride, clearance, correct_move, inspect, lock_out, log_trips, mechanic, move, now, operator,
+  person, supervisor, void_as, with_comet,
 }
 
 type Number = Int where 1 <= it <= 2  // of a wheel or a car
@@ -19,7 +19,7 @@ type Step =
   | wait_half_a_week
   | set_clock_back(Hours)
   | set_intervals(wheel: Number, is_weekly: Bool, cycles: Count)
-  | move_wheel(wheel: Number, car: Number?, ago: Hours)
+  | move_wheel(wheel: Number, car: Number?, ago: Hours, is_correction: Bool)
   | move_car(car: Number, ride: RideName?)
   | log(car: Number, count: Count, ended_ago: Hours, extra_length: Hours)
   | void_trips(Pick)
@@ -70,16 +70,29 @@ fn Model.was_on_since(self, wheel: Int, car: Int, hour: Int) -> Bool {
     or @moves.any(moved => moved.hour > hour and @car_of(wheel, moved.hour) == car)
 }
 
-// When a wheel was put on the car or taken off it, by a move that no later one has overridden.
-fn Model.hours_of_moves(self, car: Int) -> List<Int> {
-  var hours = List<Int>()
+// The moves that no later one has overridden.
+fn Model.standing_moves(self) -> List<Moved> {
+  var standing = List<Moved>()
   for i, moved in @moves {
-    Moved { wheel, hour, .. } = moved
-    if @moves[i + 1..].any(later => later.wheel == wheel and later.hour <= hour) { continue }
-    if moved.car == car or @car_of(wheel, hour - 1) == car { hours.push(hour) }
+    if not @moves[i + 1..].any(later => later.wheel == moved.wheel and later.hour <= moved.hour) {
+      standing.push(moved)
+    }
   }
 
-  hours
+  standing
+}
+
+// When a wheel was put on the car or taken off it.
+fn Model.hours_of_moves(self, car: Int) -> List<Int> {
+  @standing_moves()
+    .filter(moved => moved.car == car or @car_of(moved.wheel, moved.hour - 1) == car)
+    .map(moved => moved.hour)
+}
+
+fn Model.has_moved_since(self, wheel: Int, hour: Int) -> Bool {
+  @standing_moves().any(moved => {
+    moved.wheel == wheel and if moved.car is none { moved.hour > hour } else { moved.hour >= hour }
+  })
 }
 
 // The entries whose trips the wheel made, going by the moves as they stand now.
@@ -135,14 +148,17 @@ fn Model.take_step(edit self, step: Step, zero: Moment) {
         == 200
       @limits_of_wheel[wheel] = limits
     }
-    :move_wheel(wheel, car, ago) => {
+    :move_wheel(wheel, car, ago, is_correction) => {
       hour = @hour - ago
-      reply = move("wheel-{wheel}", car.map(n => "car-{n}"), zero + 1h * hour)
+      (id, vehicle, at) = ("wheel-{wheel}", car.map(n => "car-{n}"), zero + 1h * hour)
+      reply = if is_correction { correct_move(id, vehicle, at) } else { move(id, vehicle, at) }
       is_too_late = @trips.any(entry => {
         entry.to > hour and (entry.car == car or @was_on_since(wheel, entry.car, hour))
       })
 
-      if is_too_late {
+      if not is_correction and @has_moved_since(wheel, hour) {
+        expect reply.text_at("error") == "moved_since"
+      } else if is_too_late {
         expect reply.text_at("error") == "trips_logged_since"
       } else {
         expect reply.status() == 201
@@ -252,7 +268,7 @@ test "the server agrees with a plain model" (steps: Steps) with scenarios {
     var model = Model {}
     for n in 1..=2 {
       model.take_step(:move_car(n, :comet), zero)
-      model.take_step(:move_wheel(n, n, 3), zero)
+      model.take_step(:move_wheel(n, n, 3, true), zero)
       model.take_step(:inspect_wheel(n, true), zero)
     }
 

@@ -16,8 +16,8 @@ pub fn add_routes(edit router: http.Router<Text>) {
 }
 
 // Taking a component off can clear its ride, so that takes a null and not a missing field. `at` is
-// for a move that's recorded late, or that corrects a mistaken one.
-data NewMove is Json { vehicle: Tag??, at: Moment? = none }
+// for a move that's recorded late, or with `is_correction`, for one that overrides mistaken ones.
+data NewMove is Json { vehicle: Tag??, at: Moment? = none, is_correction: Bool = false }
 
 data MoveView {
   id: Text,
@@ -46,6 +46,8 @@ fn record(caller: SignedIn<Text>, request: Request, component_id: Str, new: NewM
     if new.at is none and state.vehicle_of(component_id) == vehicle {
       fail error.conflict("the component is already there", code: "already_there")
     }
+
+    if new.at is not none and not new.is_correction { check_no_move_since(state, component_id, at) }
 
     id = tx.new_id()
     move = Move { vehicle, at, by: tx.user_id, recorded_at: tx.now }
@@ -117,6 +119,20 @@ fn end_earlier_moves(edit state: State, component_id: Str, at: Moment) {
     var earlier = state.listed_move(key)
     earlier.until = max(earlier.at, at)
     state.moves.put(key, earlier)
+  }
+}
+
+// A move that's only late mustn't override a later one, which may well be right. Of a removal and a
+// fitting at the same time, the fitting is the later.
+fn check_no_move_since(state: State, component_id: Str, at: Moment) {
+  for key in moves_overridden(state, component_id, at) {
+    other = state.listed_move(key)
+    if other.at > at or (other.at == at and other.vehicle is not none) {
+      fail error.conflict(
+        "this would override the component's move at {other.at}, which takes `is_correction`",
+        code: "moved_since",
+      )
+    }
   }
 }
 

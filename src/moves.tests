@@ -1,7 +1,7 @@
 import server/scenarios { wait }
 import ./park {
-  add_component, add_ride, add_vehicle, inspect, may_open, mechanic, move, now, operator,
-  supervisor, with_server,
+  add_component, add_ride, add_vehicle, correct_move, inspect, may_open, mechanic, move, now,
+  operator, supervisor, with_server,
 }
 
 with scenarios
@@ -42,13 +42,13 @@ test "a move that makes no sense is refused" {
   })
 }
 
-test "a backdated move overrides what was recorded for the time since" {
+test "a correction overrides what was recorded for the time since" {
   with_two_cars(() => {
     start = now()
     expect move("wheel-1", "car-1").status() == 201
     wait(2h)
     expect move("wheel-1", none).status() == 201
-    expect move("wheel-1", "car-2", at: start + 1h).status() == 201
+    expect correct_move("wheel-1", "car-2", at: start + 1h).status() == 201
 
     moves = operator().get("/components/wheel-1/moves")
     expect place_of_wheel() == `"car-2"` and moves.json_at("items.0.until") == "null"

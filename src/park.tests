@@ -44,11 +44,14 @@ pub fn add_component(id: Str) {
   expect supervisor().post("/components", body).status() == 201
 }
 
-data MoveRequest { vehicle: Text?, at: Moment? }
-MoveRequest is json.Json { writes_null = true }
-
 pub fn move(component: Str, vehicle: Text?, at: Moment? = none) -> Reply {
-  mechanic().post("/components/{component}/moves", json.encode(MoveRequest { vehicle, at }))
+  body = json.object().put("vehicle", vehicle).put("at", at).finish()
+  mechanic().post("/components/{component}/moves", body)
+}
+
+pub fn correct_move(component: Str, vehicle: Text?, at: Moment) -> Reply {
+  body = json.object().put("vehicle", vehicle).put("at", at).put("is_correction", true).finish()
+  mechanic().post("/components/{component}/moves", body)
 }
 
 // Returns the inspection's path.

@@ -1,7 +1,7 @@
 import server/scenarios { day, move_clock }
 import ./park {
-  cycles, cycles_since, faults, inspect, lock_out, log_trips, may_open, mechanic, move, now,
-  operator, run_for_an_hour, supervisor, void_as, with_comet,
+  correct_move, cycles, cycles_since, faults, inspect, lock_out, log_trips, may_open, mechanic,
+  move, now, operator, run_for_an_hour, supervisor, void_as, with_comet,
 }
 
 with scenarios
@@ -115,7 +115,7 @@ test "a late move isn't refused for trips on a vehicle that the component had al
     expect move("wheel-1", none).status() == 201
     _ = run_for_an_hour("car-1", 20)
 
-    expect move("wheel-1", "car-2", left_at - 1ms).text_at("error") == "trips_logged_since"
+    expect correct_move("wheel-1", "car-2", left_at - 1ms).text_at("error") == "trips_logged_since"
     expect move("wheel-1", "car-2", left_at + each(0s, 30m)).status() == 201
     expect cycles("wheel-1") == 10
   })
@@ -129,9 +129,9 @@ test "a late move is refused for trips on a vehicle that the component was only 
     entry = run_for_an_hour("car-2", 10)
     expect move("wheel-1", none).status() == 201
 
-    expect move("wheel-1", "car-1", opening).text_at("error") == "trips_logged_since"
+    expect correct_move("wheel-1", "car-1", opening).text_at("error") == "trips_logged_since"
     expect void_as(supervisor(), entry).status() == 200
-    expect move("wheel-1", "car-1", opening).status() == 201
+    expect correct_move("wheel-1", "car-1", opening).status() == 201
   })
 }
 
@@ -147,7 +147,7 @@ test "a move under a clock that ran fast doesn't let a component miss its trips"
       expect log_trips(car, 100, swap).text_at("error") == "move_in_future"
     }
 
-    expect move("wheel-1", "car-2", swap).status() == 201
+    expect correct_move("wheel-1", "car-2", swap).status() == 201
     expect log_trips("car-1", 7, swap).status() == 201
     expect log_trips("car-2", 100, swap).status() == 201
     expect cycles("wheel-1") == 100 and faults("wheel-1") == `["overdue_by_cycles"]`
