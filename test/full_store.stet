@@ -19,12 +19,13 @@ fn start_nearly_full() -> exec.Child {
 }
 
 // Fits a component that has passed its inspection, and returns that inspection's id.
-fn add_wheel(id: Str) -> Text {
+fn add_wheel(id: Str, note: Str = "fine") -> Text {
   intervals = json.object().put("days", 7).put("cycles", 100)
   wheel = json.object().put("id", id).put("kind", "🎢".repeat(200)).object("intervals", intervals)
   post(client("sue"), "/components", wheel)
   post(client("mia"), "/components/{id}/moves", json.object().put("vehicle", "car"))
-  client("mia").post_json<Saved>("/components/{id}/inspections", `{"outcome":"passed"}`).id
+  pass = json.object().put("outcome", "passed").put("note", note).finish()
+  client("mia").post_json<Saved>("/components/{id}/inspections", pass).id
 }
 
 // Sends a mechanic's write twice with one idempotency key, which takes room too.
@@ -40,6 +41,7 @@ fn main() {
   post(client("sue"), "/rides", json.object().put("id", "comet").put("name", "The Comet"))
   post(client("sue"), "/vehicles", json.object().put("id", "car").put("ride", "comet"))
   passes = ["a0", "a1", "b0", "b1"].map(id => add_wheel(id))
+  wordy_pass = add_wheel("c", "Checked the bearing. ".repeat(60))
   _ = exec.stop(server, :term, 10s)
 
   server = start_nearly_full()
@@ -59,12 +61,21 @@ fn main() {
     _ = send("/components/b{n}/inspections/{passes[2 + n]}/void", "void-{n}", why)
   }
 
+  // The reply to a void has the inspection's note, and a key has the store keep that reply.
+  _ = client("mia").request("/components/c/inspections/{wordy_pass}/void", web.Request {
+    method: "POST",
+    headers: [("idempotency-key", "wordy")],
+    body: :json(`{"reason":"wrong wheel"}`),
+  })
+
   _ = exec.stop(server, :kill, 0s)
   server = start_nearly_full()
   refusal = client("olive").get_json<Clearance>("/rides/comet/clearance")
   faults = refusal.faulty_components.flat_map(wheel => wheel.faults)
   if refusal.lockouts.size != 2
-      or faults != ["failed_inspection", "failed_inspection", "not_inspected", "not_inspected"] {
+      or faults != [
+        "failed_inspection", "failed_inspection", "not_inspected", "not_inspected", "not_inspected",
+      ] {
     panic("the refusal after a crash doesn't name every cause once")
   }
 
