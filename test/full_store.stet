@@ -3,20 +3,11 @@
 import exec
 import json { Json }
 import web
-import ./running { Saved, client, post, start }
+import ./running { Saved, client, post, start_nearly_full, start_with_room }
 
 data Faulty { faults: List<Text> }
 data Clearance is Json { lockouts: List<Saved>, faulty_components: List<Faulty> }
 data Reason is Json { reason: Text }
-
-// The more memory the store has, the more of the disk it holds in reserve. With a limit on the size
-// of a file, it can't set that aside, and so takes the disk for nearly full.
-fn start_nearly_full() -> exec.Child {
-  start(exec.Start {
-    settings: [exec.EnvVar { name: "STET_MEMORY", value: "2G" }],
-    limits: [exec.ResourceLimit { resource: :file_size, soft: 8 << 20, hard: 8 << 20 }],
-  })
-}
 
 // Fits a component that has passed its inspection, and returns that inspection's id.
 fn add_wheel(id: Str, note: Str = "fine") -> Text {
@@ -37,7 +28,7 @@ fn send(path: Url, key: Str, take body: json.Writer) -> web.Response {
 }
 
 fn main() {
-  var server = start(exec.Start { settings: [exec.EnvVar { name: "STET_MEMORY", value: "64M" }] })
+  var server = start_with_room()
   post(client("sue"), "/rides", json.object().put("id", "comet").put("name", "The Comet"))
   post(client("sue"), "/vehicles", json.object().put("id", "car").put("ride", "comet"))
   passes = ["a0", "a1", "b0", "b1"].map(id => add_wheel(id))
@@ -47,7 +38,7 @@ fn main() {
   server = start_nearly_full()
   pass = web.Request { method: "POST", body: :json(`{"outcome":"passed"}`) }
   if client("mia").send("/components/a0/inspections", pass).status() != 507 {
-    panic("the store isn't full, so this would test nothing")
+    panic("a passed inspection used up the reserve")
   }
 
   // A short text is kept whole, and the longest is cut short.

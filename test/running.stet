@@ -6,9 +6,11 @@ import json { Json }
 import settings
 import web
 
+// Lou has the longest name that the file allows.
 const staff_file = """
   olive 1 token-that-belongs-to-olive
   mia 2 token-that-belongs-to-mia
+  {"lou".repeat(85)} 2 token-that-belongs-to-lou
   sue 3 token-that-belongs-to-sue
 
   """
@@ -23,6 +25,26 @@ pub fn start(take options: exec.Start = exec.Start {}) -> exec.Child {
   options.overrides = exec.any_environment()
   :started(server) = exec.start(program, options) else panic("the server didn't start")
   if Exec.stream(server, :output)?.next() is none { panic("the server didn't start") }
+  server
+}
+
+pub fn start_with_room() -> exec.Child {
+  start(exec.Start { settings: [exec.EnvVar { name: "STET_MEMORY", value: "64M" }] })
+}
+
+// The more memory the store has, the more of the disk it holds in reserve. With a limit on the size
+// of a file, it can't set that aside, and so takes the disk for nearly full.
+pub fn start_nearly_full() -> exec.Child {
+  server = start(exec.Start {
+    settings: [exec.EnvVar { name: "STET_MEMORY", value: "2G" }],
+    limits: [exec.ResourceLimit { resource: :file_size, soft: 8 << 20, hard: 8 << 20 }],
+  })
+
+  ride = web.Request { method: "POST", body: :json(`{"id":"one-more","name":"One More"}`) }
+  if client("sue").send("/rides", ride).status() != 507 {
+    panic("the store isn't full, so this would test nothing")
+  }
+
   server
 }
 
