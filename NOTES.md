@@ -57,7 +57,8 @@
   records who changed them, and from what.
 - When memory or the disk is nearly full, writes get 507. A lockout, a failed inspection and the
   voiding of an inspection are still accepted, while the store's small reserve lasts. A long reason
-  or note that doesn't fit is then cut to its first 200 bytes and `…`, as the reply shows.
+  or note that doesn't fit is then cut to its first 200 bytes and `…`, as the reply shows. If even
+  that's too much, the reply isn't kept, and a retry gets 409 `already_done`.
 - Ids, names, kinds and a component's starting count can't be changed. Starting cycles add to its
   lifetime count, and not to the count since its last inspection.
 - An id has up to 64 lower-case letters, digits, hyphens or underscores. A name or a kind has up to

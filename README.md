@@ -114,5 +114,5 @@ Only tested, by examples, against a plain model of the spec, and under simulated
 - That a move which is recorded late overrides no later one, unless it's sent as a correction.
 - That acknowledged writes outlast a crash, and that a retry doesn't count twice.
 - That a lockout, a failed inspection and the voiding of an inspection are accepted when the disk is
-  nearly full (test/full_store.stet). No test fills the memory, and a disk that takes no writes at
-  all refuses these too.
+  nearly full (test/full_store.stet and test/full_store_sizes.stet). No test fills the memory, and a
+  disk that takes no writes at all refuses these too.

@@ -4,7 +4,7 @@ import json { Json }
 import server/http { Created, Reply, Request, Response, SignedIn }
 import server/verbs { Verbs }
 import ./access
-import ./full_store { save_shorter_if_needed }
+import ./full_store { Extent, save_less_if_needed }
 import ./paging { Listing, PageQuery, listing }
 import ./state { database, Inspection, LastInspection, Outcome, Remark, Void }
 import ./voiding { VoidRequest, mark_void }
@@ -31,10 +31,8 @@ fn record(
   component_id: Str,
   new: NewInspection,
 ) -> Response {
-  note = new.note else return save(caller, request, component_id, new)
-  save_shorter_if_needed(note, fitting => {
-    save(caller, request, component_id, NewInspection { ..new, note: fitting })
-  })
+  if new.outcome is :passed { return save(caller, request, component_id, new, :whole) }
+  save_less_if_needed(extent => save(caller, request, component_id, new, extent))
 }
 
 fn save(
@@ -42,14 +40,16 @@ fn save(
   request: Request,
   component_id: Str,
   new: NewInspection,
+  extent: Extent,
 ) -> Response {
   database.write(request, caller, (state, tx) => {
     access.permit(tx, :inspect)
     var component = state.component(component_id)
-    if new.outcome is :failed { tx.allow_when_full() }  // The ride has to close.
+    if new.outcome is :failed { extent.allow_when_full(edit tx) }  // The ride has to close.
 
     id = tx.new_id()
-    inspection = Inspection { outcome: new.outcome, note: new.note, by: tx.user_id, at: tx.now }
+    note = new.note.map(text => extent.text(text))
+    inspection = Inspection { outcome: new.outcome, note, by: tx.user_id, at: tx.now }
     state.inspections.insert((component_id, id), inspection)
     component.last_inspection = LastInspection { id, outcome: new.outcome, at: tx.now }
     state.components.put(component_id, component)
@@ -66,25 +66,13 @@ fn void_entry(
   entry_id: Str,
   why: VoidRequest,
 ) -> Response {
-  save_shorter_if_needed(why.reason, reason => {
-    save_void(caller, request, component_id, entry_id, VoidRequest { reason })
-  })
-}
-
-fn save_void(
-  caller: SignedIn<Text>,
-  request: Request,
-  component_id: Str,
-  entry_id: Str,
-  why: VoidRequest,
-) -> Response {
-  database.write(request, caller, (state, tx) => {
+  save_less_if_needed(extent => database.write(request, caller, (state, tx) => {
     access.permit(tx, :inspect)
     var component = state.component(component_id)
     var inspection = error.found(state.inspections.get((component_id, entry_id)))
-    tx.allow_when_full()  // The ride may have to close.
+    extent.allow_when_full(edit tx)  // The ride may have to close.
 
-    mark_void(edit inspection.void, why, tx)
+    mark_void(edit inspection.void, VoidRequest { reason: extent.text(why.reason) }, tx)
     state.inspections.put((component_id, entry_id), inspection)
     if component.last_inspection?.id == entry_id {
       component.last_inspection = none
@@ -92,7 +80,7 @@ fn save_void(
     }
 
     http.json_of(200, view(entry_id, inspection))
-  })
+  }))
 }
 
 fn list(

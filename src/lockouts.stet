@@ -5,7 +5,7 @@ import server/http { Created, Reply, Request, Response, SignedIn }
 import server/saved_state { Tx }
 import server/verbs { Verbs }
 import ./access
-import ./full_store { save_shorter_if_needed }
+import ./full_store { save_less_if_needed }
 import ./paging { Listing, PageQuery, listing }
 import ./state { database, Lockout, Remark, State }
 
@@ -26,20 +26,17 @@ fn view(id: Str, lockout: Lockout) -> LockoutView {
 }
 
 fn place(caller: SignedIn<Text>, request: Request, ride_id: Str, new: NewLockout) -> Response {
-  save_shorter_if_needed(new.reason, reason => save(caller, request, ride_id, reason))
-}
-
-fn save(caller: SignedIn<Text>, request: Request, ride_id: Str, reason: Remark) -> Response {
-  database.write(request, caller, (state, tx) => {
+  save_less_if_needed(extent => database.write(request, caller, (state, tx) => {
     access.permit(tx, :lock_out)
     _ = state.ride(ride_id)
-    tx.allow_when_full()  // Someone's safety may depend on it.
+    extent.allow_when_full(edit tx)  // Someone's safety may depend on it.
 
     id = tx.new_id()
+    reason = extent.text(new.reason)
     lockout = Lockout { mechanic: tx.user_id, reason, placed_at: tx.now }
     state.lockouts.insert((ride_id, id), lockout)
     Created(view(id, lockout)).respond()
-  })
+  }))
 }
 
 fn remove(caller: SignedIn<Text>, request: Request, ride_id: Str, lockout_id: Str) -> Response {
