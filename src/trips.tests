@@ -138,11 +138,12 @@ test "a late move is refused for trips on a vehicle that the component was only 
 test "a move under a clock that ran fast doesn't let a component miss its trips" {
   with_comet(() => {
     swap = now()
-    move_clock(day * 365)
+    fast_by = day * 365 * each(1, 72)
+    move_clock(fast_by)
     expect move("wheel-1", "car-2").status() == 201
-    move_clock(day * -365 + 1h)
+    move_clock(1h - fast_by)
 
-    // Going by the recorded times, the wheel wouldn't gain car-2's trips for a year.
+    // Going by the recorded times, the wheel wouldn't gain car-2's trips until then.
     for car in ["car-1", "car-2"] {
       expect log_trips(car, 100, swap).text_at("error") == "move_in_future"
     }
