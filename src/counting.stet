@@ -23,6 +23,12 @@ pub fn move_during(state: State, vehicle_id: Str, span: Span) -> Moment? {
 // Returns the time of such a move that's dated after `now`, because the clock has been set back.
 // Nothing then says when it really took place.
 pub fn move_after(state: State, vehicle_id: Str, now: Moment) -> Moment? {
+  claim (result is none) == every key: (Text, Text) {
+    if state.moves.row(key) is some(move) and move.vehicle == vehicle_id {
+      not is_dated_after(move, now)
+    }
+  }
+
   move_during(state, vehicle_id, Span { from: now, to: now + forever })
 }
 
@@ -154,6 +160,12 @@ fn differs_by(fewer: Component, more: Component, in_life: Size, since_inspection
 spec fn divides(move: Move, span: Span) -> Bool {
   (first, last) = (max(move.at, span.from), min(move.until else span.to, span.to))
   first < last and (span.from < first or last < span.to)
+}
+
+// Whether the move puts its component in place after `now`, or has it leave after then. One that was
+// overridden altogether does neither.
+spec fn is_dated_after(move: Move, now: Moment) -> Bool {
+  if move.until is some(until) { move.at < until and now < until } else { now < move.at }
 }
 
 // Whether the component was on the trips' vehicle from their start to their end.
