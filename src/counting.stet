@@ -20,8 +20,8 @@ pub fn move_during(state: State, vehicle_id: Str, span: Span) -> Moment? {
   none
 }
 
-// Returns the time of such a move that's dated after `now`, because the clock has been set back.
-// Nothing then says when it really took place.
+// Returns the time of a move onto or off the vehicle that's dated after `now`, because the clock
+// has been set back. Nothing then says when it really took place.
 pub fn move_after(state: State, vehicle_id: Str, now: Moment) -> Moment? {
   claim (result is none) == every key: (Text, Text) {
     if state.moves.row(key) is some(move) and move.vehicle == vehicle_id {
@@ -29,7 +29,14 @@ pub fn move_after(state: State, vehicle_id: Str, now: Moment) -> Moment? {
     }
   }
 
-  move_during(state, vehicle_id, Span { from: now, to: now + forever })
+  for key in moves_lasting_past(state, vehicle_id, now) {
+    move = state.listed_move(key)
+    if not move.lasts_past(now) { continue }
+    if now < move.at { return move.at }
+    if move.until is some(until) { return until }
+  }
+
+  none
 }
 
 pub fn add_cycles(edit state: State, trips: Trips) {
@@ -162,8 +169,8 @@ spec fn divides(move: Move, span: Span) -> Bool {
   first < last and (span.from < first or last < span.to)
 }
 
-// Whether the move puts its component in place after `now`, or has it leave after then. One that was
-// overridden altogether does neither.
+// Whether the move puts its component in place after `now`, or has it leave after then. One that
+// was overridden altogether does neither.
 spec fn is_dated_after(move: Move, now: Moment) -> Bool {
   if move.until is some(until) { move.at < until and now < until } else { now < move.at }
 }
