@@ -15,6 +15,21 @@
 - **Should trips be refused while a move is dated in the future?** That happens when a fast clock is
   put right, and the moves then can't say who made them. We refuse, so the vehicle's counts stand
   still, and its ride may still be cleared, until a mechanic corrects the move and they're logged.
+- **Should a ride be refused while its records are known to be behind?** It may be cleared in the
+  case above, when a full store refuses trips and moves, and partway through a correction, before
+  the voided trips and overridden moves are recorded again. A mechanic's lockout is the only hold.
+  The service could instead name each of these as a cause, which would close rides more often.
+- **Should an inspection that was dated in the future ever count?** It does once the clock catches
+  up, so under a clock that was 3 days fast, a 7-day inspection lasts until the 10th day. We could
+  instead demand a new one.
+- **Should a mistaken move that's been undone still split an entry?** The correction is a move too,
+  so trips across its time are logged in two parts, though the component never left. We could
+  instead accept them as one.
+- **Should a vehicle's moves between rides be kept on record?** Taking one off can clear its ride,
+  but only its present ride is stored. We could keep a history, as for components.
+- **Should one mechanic be able to fill the server's memory?** Lockouts stay in memory even once
+  they're removed, and there's no quota, since one could refuse a real lockout. Each 64 MB holds
+  about 5,000 with the longest reason. After that and the reserve, nobody can place one.
 
 ## Rules that must always hold
 
@@ -35,6 +50,7 @@
 - A lockout belongs to a name in the staff file, whatever that name's role later becomes. So never
   give a name to a second person.
 - Trips go to the components that were fitted when they were made, however late they're logged.
+- An entry for a time when nothing was fitted to its vehicle is accepted, and counts for nothing.
 - An entry whose time spans a move on its vehicle is refused, and has to be logged in two parts.
 - While a move onto or off a vehicle is dated after the present, because the clock was set back,
   its trips are refused (`move_in_future`). A mechanic corrects that move with the right `at`.
@@ -51,7 +67,8 @@
 - A correction overrides all that was recorded for that component from its `at` on, so any later
   move that was right has to be recorded again.
 - Before a late move or a correction, trips logged since on the vehicles concerned have to be
-  voided, and they're logged again afterward.
+  voided, and they're logged again afterward. Trips that a fast clock dated in the future hold up
+  every move on their vehicle in the same way.
 - A vehicle takes its components with it to another ride. On no ride, they keep no ride closed.
 - New intervals apply at once, so longer ones can clear an overdue component. The server's log
   records who changed them, and from what.

@@ -17,7 +17,8 @@ tmp/main &
 ```
 
 In real use, write `sha256:` and the token's hash in place of each token, so that nobody who reads
-the file can act as a mechanic. The server notices changes to the file as it runs.
+the file can act as a mechanic. The server notices changes to the file as it runs. If a line is
+invalid, it logs that and keeps all of the old tokens, so check that one you've removed is refused.
 
 The settings are `HOST` (127.0.0.1), `PORT` (8080), `STAFF` (staff.txt) and `DATA` (the folder
 data). It speaks plain HTTP, so put a TLS proxy in front before other machines use it.
@@ -54,6 +55,9 @@ as $OLIVE /rides/comet/clearance    # "may_open":false, naming the lockout and t
 | `POST /vehicles/:id/cycles/:entry/void` | supervisor | `reason` |
 | `POST /rides/:id/lockouts` | mechanic | `reason` |
 | `DELETE /rides/:id/lockouts/:lockout` | whoever placed it | |
+
+A move's `at` is for one that's recorded late. To override a mistaken move, and any that followed
+it, also send `"is_correction": true`.
 
 A clearance is a 200 whether or not the ride may open, so read `may_open`. It lists the `lockouts`
 and the `faulty_components`, each with all of its `faults`: `not_inspected`, `failed_inspection`,
@@ -103,8 +107,8 @@ Proved of the functions that the routes call:
 Checked as each change is saved, but not proved, since it reads an index on disk:
 
 - No move reaches back into trips that have been counted. This is what keeps a component's counts in
-  step with the moves as they finally stand. That the counts equal the sum of all its entries is
-  only tested.
+  step with the moves as they finally stand. The check and the route look for those trips in the
+  same way, so finding them is only tested, as is that the counts equal the sum of all its entries.
 
 Only tested, by examples, against a plain model of the spec, and under simulated crashes and races:
 
