@@ -1,7 +1,7 @@
 import server/scenarios { day, move_clock }
 import ./park {
-  add_component, add_ride, clearance, inspect, lock_out, may_open, mechanic, move, operator,
-  other_mechanic, with_comet,
+  add_component, add_ride, clearance, inspect, lock_out, log_trips, may_open, mechanic, move, now,
+  operator, other_mechanic, with_comet,
 }
 
 with scenarios
@@ -60,5 +60,17 @@ test "a failed component closes whichever ride it's on" {
 
     expect move("wheel-1", none).status() == 201
     expect may_open("comet") and may_open("meteor")
+  })
+}
+
+test "a ride isn't cleared while a move in the future keeps its trips from being counted" {
+  with_comet(() => {
+    swap = now()
+    move_clock(day * 3)
+    expect move("wheel-1", "car-2").status() == 201
+    move_clock(1h - day * 3)
+
+    expect log_trips("car-2", 99, swap).text_at("error") == "move_in_future"
+    expect not may_open("comet")
   })
 }
