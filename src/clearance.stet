@@ -2,8 +2,9 @@
 import json { Json }
 import server/http { Request, SignedIn }
 import server/verbs { Verbs }
+import ./counting { was_fitted }
 import ./faults { Fault, faults_of, has_fault, is_fit_to_run }
-import ./state { read_now, State }
+import ./state { read_now, State, Trips }
 
 pub fn add_routes(edit router: http.Router<Text>) {
   router.read("GET /rides/:ride_id/clearance", show)
@@ -39,6 +40,15 @@ fn decide(state: State, ride_id: Str, now: Moment) -> Clearance {
     every id: Text {
       if is_on_ride(state, id, ride_id) {
         state.components.row(id) is some(component) and is_fit_to_run(component, now)
+      }
+    }
+  }
+
+  // The trips that a cleared ride goes on to make count for just the components that were checked.
+  claim if result.may_open {
+    every id: Text, trips: Trips {
+      if is_vehicle_of(state, trips.vehicle, ride_id) and now <= trips.span.from {
+        was_fitted(state, id, trips) == is_on_vehicle(state, id, trips.vehicle)
       }
     }
   }

@@ -253,8 +253,12 @@ fn Model.answer(self, ride: RideName) -> Answer {
     }
   }
 
+  can_count_trips = [1, 2].all(car => {
+    @ride_of_car[car] != ride or @hours_of_moves(car).all(hour => hour <= @hour)
+  })
+
   Answer {
-    may_open: lockouts.is_empty() and faulty_components.is_empty(),
+    may_open: lockouts.is_empty() and faulty_components.is_empty() and can_count_trips,
     lockouts,
     faulty_components,
   }
