@@ -12,13 +12,10 @@
 - **May a ride open with parts missing?** Nothing records which parts a vehicle needs, so taking a
   bad component off clears its cause, and a ride with no components on record may open. Each answer
   says how many components were checked.
-- **Should trips be refused while a move is dated in the future?** That happens when a fast clock is
-  put right, and the moves then can't say who made them. We refuse, so the vehicle's counts stand
-  still, and its ride may still be cleared, until a mechanic corrects the move and they're logged.
-- **Should a ride be refused while its records are known to be behind?** It may be cleared in the
-  case above, when a full store refuses trips and moves, and partway through a correction, before
-  the voided trips and overridden moves are recorded again. A mechanic's lockout is the only hold.
-  The service could instead name each of these as a cause, which would close rides more often.
+- **Should a ride be refused while its records are known to be behind?** It may be cleared when a
+  full store refuses trips and moves, and partway through a correction, before the voided trips and
+  overridden moves are recorded again. A mechanic's lockout is the only hold. The service could
+  instead name each of these as a cause, which would close rides more often.
 - **Should an inspection that was dated in the future ever count?** It does once the clock catches
   up, so under a clock that was 3 days fast, a 7-day inspection lasts until the 10th day. We could
   instead demand a new one.
@@ -42,6 +39,7 @@
 5. Only a mechanic's new, passed inspection clears a failed one.
 6. No lockout, move, inspection or logged trip is lost once it's acknowledged. A mistaken entry is
    marked or overridden, and not erased.
+7. A ride is never cleared while a move onto or off one of its vehicles is dated in the future.
 
 ## Other rules
 
@@ -54,6 +52,10 @@
 - An entry whose time spans a move on its vehicle is refused, and has to be logged in two parts.
 - While a move onto or off a vehicle is dated after the present, because the clock was set back,
   its trips are refused (`move_in_future`). A mechanic corrects that move with the right `at`.
+- Such a move closes whichever ride its vehicle is now on, and none if it's on no ride. That lasts
+  until the move is overridden or the clock reaches its time. An inspection doesn't clear it.
+- A move that's undone at its own time, while that's still in the future, has the component coming
+  off its old vehicle and going straight back on. That's still a cause there, and is named once.
 - An entry whose time spans an inspection counts in full toward the next one.
 - Trips are counted even if the ride was closed, or their time overlaps another entry's.
 - An inspection counts from when it's recorded, and can't be backdated.

@@ -59,9 +59,16 @@ as $OLIVE /rides/comet/clearance    # "may_open":false, naming the lockout and t
 A move's `at` is for one that's recorded late. To override a mistaken move, and any that followed
 it, also send `"is_correction": true`.
 
-A clearance is a 200 whether or not the ride may open, so read `may_open`. It lists the `lockouts`
-and the `faulty_components`, each with all of its `faults`: `not_inspected`, `failed_inspection`,
-`overdue_by_days`, `overdue_by_cycles` or `inspected_in_future`.
+A clearance is a 200 whether or not the ride may open, so read `may_open`. That's true only when its
+three lists of causes are all empty:
+
+- `lockouts` has those that haven't been removed.
+- `faulty_components` has each with all of its `faults`: `not_inspected`, `failed_inspection`,
+  `overdue_by_days`, `overdue_by_cycles` or `inspected_in_future`.
+- `future_moves` has a `component`, a `vehicle` and an `at` for each time after the present at which
+  the records have a component going onto or coming off one of the ride's vehicles. They're ordered
+  by vehicle, then component, then time. It happens when a fast clock is put right, and that
+  vehicle's trips can't be logged until a mechanic corrects the move or the clock reaches its time.
 
 Any staff may `GET /components/:id`, and `GET` any `POST` path above but the two voids, to list its
 records. A list takes `limit` and `cursor`, and returns `items` and `next`. Times are RFC 3339, and
@@ -94,9 +101,12 @@ Proved of every change, whichever route makes it, and also checked as it's saved
 
 Proved of the functions that the routes call:
 
-- Going by the stored records, a ride is cleared exactly when it has no lockout and every fitted
-  component passed its last inspection, which isn't dated in the future, and is within both
-  intervals. A refusal names every lockout and every fault, and no others.
+- Going by the stored records, a ride is cleared exactly when it has no lockout, no move onto or off
+  its vehicles is dated in the future, and every fitted component passed its last inspection, which
+  isn't dated in the future, and is within both intervals. A refusal names every lockout, every
+  fault and every future move, and no others. The future moves are in order, and none comes twice.
+- Once a ride is cleared, and until another move is recorded, the moves give its vehicles' later
+  trips to just the components that are fitted to them now.
 - Logging trips never clears a component. Voiding them clears no fault but `overdue_by_cycles`, and
   voiding a newly logged entry puts its components back exactly as they were.
 - A move puts its component in the new place from its time on. It changes nothing before that time,

@@ -2,7 +2,7 @@
 import json { Json }
 import server/http { Request, SignedIn }
 import server/verbs { Verbs }
-import ./counting { was_fitted }
+import ./counting { FutureMove, future_moves_on, is_dated_after, is_recorded, was_fitted }
 import ./faults { Fault, faults_of, has_fault, is_fit_to_run }
 import ./state { read_now, State, Trips }
 
@@ -24,6 +24,7 @@ data Clearance is Json {
   components_checked: Int,
   lockouts: List<StandingLockout>,
   faulty_components: List<FaultyComponent>,
+  future_moves: List<FutureMove>,
 }
 
 data StandingLockout { id: Text, mechanic: Text, reason: Text, placed_at: Moment }
@@ -44,6 +45,8 @@ fn decide(state: State, ride_id: Str, now: Moment) -> Clearance {
     }
   }
 
+  claim if result.may_open { has_no_move_after(state, ride_id, now) }
+
   // The trips that a cleared ride goes on to make count for just the components that were checked.
   claim if result.may_open {
     every id: Text, trips: Trips {
@@ -54,7 +57,10 @@ fn decide(state: State, ride_id: Str, now: Moment) -> Clearance {
   }
 
   // A refusal has a cause, names every cause, and names nothing else.
-  claim result.may_open == (result.lockouts.is_empty() and result.faulty_components.is_empty())
+  claim result.may_open
+    == (result.lockouts.is_empty()
+      and result.faulty_components.is_empty()
+      and result.future_moves.is_empty())
   claim every id: Text {
     result.lockouts.any(named => named.id == id) == is_standing(state, ride_id, id)
   }
@@ -67,17 +73,24 @@ fn decide(state: State, ride_id: Str, now: Moment) -> Clearance {
   }
 
   claim every named in result.faulty_components { not named.faults.is_empty() }
+  claim every named: FutureMove {
+    result.future_moves.has(named) == is_future_move_of(state, named, ride_id, now)
+  }
+
+  claim is_in_order(result.future_moves)
 
   lockouts = standing_lockouts(state, ride_id)
   fitted = fitted_to_ride(state, ride_id)
   faulty_components = fitted.filter_map(each => as_faulty(state, each, now))
+  future_moves = future_moves_of_ride(state, ride_id, now)
   Clearance {
     ride: ride_id,
-    may_open: lockouts.is_empty() and faulty_components.is_empty(),
+    may_open: lockouts.is_empty() and faulty_components.is_empty() and future_moves.is_empty(),
     checked_at: now,
     components_checked: fitted.size,
     lockouts,
     faulty_components,
+    future_moves,
   }
 }
 
@@ -132,10 +145,62 @@ fn as_faulty(state: State, fitted: Fitted, now: Moment) -> FaultyComponent? {
   FaultyComponent { id: fitted.component, kind: component.kind, vehicle: fitted.vehicle, faults }
 }
 
+// While there's one of these, its vehicle's trips are refused, so the counts stand still.
+fn future_moves_of_ride(state: State, ride_id: Str, now: Moment) -> List<FutureMove> {
+  claim every named: FutureMove {
+    result.has(named) == is_future_move_of(state, named, ride_id, now)
+  }
+
+  claim is_in_order(result)
+  claim if result.is_empty() { has_no_move_after(state, ride_id, now) }
+
+  // A move that's dated after `now` is named for its end, or for its start if it has no end.
+  prove every key: (Text, Text) {
+    if state.moves.row(key) is some(move)
+        and move.vehicle is some(vehicle)
+        and is_dated_after(move, now) {
+      is_recorded(state, FutureMove { component: key.0, vehicle, at: move.until else move.at })
+    }
+  }
+
+  in_order(vehicles_on(state, ride_id).flat_map(vehicle => future_moves_on(state, vehicle, now)))
+}
+
+fn in_order(take moves: List<FutureMove>) -> List<FutureMove> {
+  claim every named: FutureMove { result.has(named) == (old moves).has(named) }
+  claim is_in_order(result)
+
+  moves.sort_by(move => (move.vehicle[..], move.component[..], move.at))
+  moves.dedup()
+  moves
+}
+
 // The terms of the claims above. They read the rows themselves, and no index.
 
 spec fn is_standing(state: State, ride_id: Str, lockout_id: Str) -> Bool {
   state.lockouts.row((ride_id, lockout_id)) is some(lockout) and lockout.removed_at is none
+}
+
+spec fn is_future_move_of(state: State, named: FutureMove, ride_id: Str, now: Moment) -> Bool {
+  is_vehicle_of(state, named.vehicle, ride_id) and now < named.at and is_recorded(state, named)
+}
+
+spec fn has_no_move_after(state: State, ride_id: Str, now: Moment) -> Bool {
+  every key: (Text, Text) {
+    if state.moves.row(key) is some(move)
+        and move.vehicle is some(vehicle_id)
+        and is_vehicle_of(state, vehicle_id, ride_id) {
+      not is_dated_after(move, now)
+    }
+  }
+}
+
+// By vehicle, then component, then time, with no repeats.
+spec fn is_in_order(moves: [FutureMove]) -> Bool {
+  every i in 1..moves.size {
+    (moves[i - 1].vehicle, moves[i - 1].component, moves[i - 1].at)
+      < (moves[i].vehicle, moves[i].component, moves[i].at)
+  }
 }
 
 spec fn is_on_ride(state: State, component_id: Str, ride_id: Str) -> Bool {

@@ -29,14 +29,32 @@ pub fn move_after(state: State, vehicle_id: Str, now: Moment) -> Moment? {
     }
   }
 
-  for key in moves_lasting_past(state, vehicle_id, now) {
-    move = state.listed_move(key)
-    if not move.lasts_past(now) { continue }
-    if now < move.at { return move.at }
-    if move.until is some(until) { return until }
+  future_moves_on(state, vehicle_id, now).first()?.at
+}
+
+// A component goes onto a vehicle, or comes off it, at a time that hasn't come yet.
+pub data FutureMove { component: Text, vehicle: Text, at: Moment }
+
+// These are in no order. One comes twice if a component left the vehicle and went straight back.
+pub fn future_moves_on(state: State, vehicle_id: Str, now: Moment) -> List<FutureMove> {
+  claim every named: FutureMove {
+    result.has(named)
+      == (named.vehicle == vehicle_id and now < named.at and is_recorded(state, named))
   }
 
-  none
+  moves_lasting_past(state, vehicle_id, now).flat_map(key => {
+    times = times_after(state.listed_move(key), now)
+    times.map(at => FutureMove { component: key.0, vehicle: vehicle_id, at })
+  })
+}
+
+// The move's start and its end, if they're after `now`.
+fn times_after(move: Move, now: Moment) -> List<Moment> {
+  if not move.lasts_past(now) { return [] }
+  var times = List<Moment>()
+  if now < move.at { times.push(move.at) }
+  if move.until is some(until) { times.push(until) }
+  times
 }
 
 pub fn add_cycles(edit state: State, trips: Trips) {
@@ -171,8 +189,18 @@ spec fn divides(move: Move, span: Span) -> Bool {
 
 // Whether the move puts its component in place after `now`, or has it leave after then. One that
 // was overridden altogether does neither.
-spec fn is_dated_after(move: Move, now: Moment) -> Bool {
+pub spec fn is_dated_after(move: Move, now: Moment) -> Bool {
   if move.until is some(until) { move.at < until and now < until } else { now < move.at }
+}
+
+// Whether the records have the component going onto the vehicle at that time, or coming off it.
+pub spec fn is_recorded(state: State, named: FutureMove) -> Bool {
+  any move_id: Text {
+    state.moves.row((named.component, move_id)) is some(move)
+      and move.vehicle == named.vehicle
+      and (move.at == named.at or move.until == named.at)
+      and if move.until is some(until) { move.at < until }
+  }
 }
 
 // Whether the component was on the trips' vehicle from their start to their end.

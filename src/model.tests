@@ -82,11 +82,9 @@ fn Model.standing_moves(self) -> List<Moved> {
   standing
 }
 
-// When a wheel was put on the car or taken off it.
-fn Model.hours_of_moves(self, car: Int) -> List<Int> {
-  @standing_moves()
-    .filter(moved => moved.car == car or @car_of(moved.wheel, moved.hour - 1) == car)
-    .map(moved => moved.hour)
+// The moves that put a wheel on the car or took one off it. Each wheel's are in order of time.
+fn Model.moves_of_car(self, car: Int) -> List<Moved> {
+  @standing_moves().filter(moved => moved.car == car or @car_of(moved.wheel, moved.hour - 1) == car)
 }
 
 fn Model.has_moved_since(self, wheel: Int, hour: Int) -> Bool {
@@ -175,7 +173,7 @@ fn Model.take_step(edit self, step: Step, zero: Moment) {
       (count, to) = (fifties * 50, @hour - ended_ago)
       from = to - 1 - extra_length
       reply = log_trips("car-{car}", count, zero + 1h * from, zero + 1h * to)
-      move_hours = @hours_of_moves(car)
+      move_hours = @moves_of_car(car).map(moved => moved.hour)
       if move_hours.any(hour => from < hour < to) {
         expect reply.text_at("error") == "spans_move"
       } else if move_hours.any(hour => hour > @hour) {
@@ -234,15 +232,17 @@ data Answer is Json {
   may_open: Bool,
   lockouts: List<NamedLockout>,
   faulty_components: List<NamedWheel>,
+  future_moves: List<NamedMove>,
 }
 
 data NamedLockout { mechanic: Text }
 data NamedWheel { id: Text, faults: List<Text> }
+data NamedMove { component: Text, vehicle: Text, at: Moment }
 
-fn Model.answer(self, ride: RideName) -> Answer {
+fn Model.answer(self, ride: RideName, zero: Moment) -> Answer {
   lockouts =
     @lockouts.filter(each => each.ride == ride).map(each => NamedLockout { mechanic: each.by.name })
-  var faulty_components = List<NamedWheel>()
+  var faulty_components = List<NamedWheel>(), future_moves = List<NamedMove>()
   for car in 1..=2 {
     for wheel in 1..=2 {
       is_on_ride = @place_of(wheel) == car and @ride_of_car[car] == ride
@@ -250,17 +250,21 @@ fn Model.answer(self, ride: RideName) -> Answer {
       if is_on_ride and not faults.is_empty() {
         faulty_components.push(NamedWheel { id: "wheel-{wheel}", faults })
       }
+
+      for moved in @moves_of_car(car) {
+        if @ride_of_car[car] == ride and moved.wheel == wheel and moved.hour > @hour {
+          at = zero + 1h * moved.hour
+          future_moves.push(NamedMove { component: "wheel-{wheel}", vehicle: "car-{car}", at })
+        }
+      }
     }
   }
 
-  can_count_trips = [1, 2].all(car => {
-    @ride_of_car[car] != ride or @hours_of_moves(car).all(hour => hour <= @hour)
-  })
-
   Answer {
-    may_open: lockouts.is_empty() and faulty_components.is_empty() and can_count_trips,
+    may_open: lockouts.is_empty() and faulty_components.is_empty() and future_moves.is_empty(),
     lockouts,
     faulty_components,
+    future_moves,
   }
 }
 
@@ -284,7 +288,7 @@ test "the server agrees with a plain model" (steps: Steps) with scenarios {
       }
 
       for ride in RideName.all {
-        expect json.decode<Answer>(clearance(ride.name).body) == model.answer(ride)
+        expect json.decode<Answer>(clearance(ride.name).body) == model.answer(ride, zero)
       }
     }
   })

@@ -1,5 +1,6 @@
 // What the scenes share: the real server on a simulated machine, and the park's staff.
 import json
+import time
 import server/scenarios { Reply, TestClient, as_user, checkpoint, move_clock }
 import ./main
 
@@ -26,6 +27,13 @@ pub fn supervisor() -> TestClient { person("sue") }
 
 // The server's time.
 pub fn now() -> Moment { Moment.from_ms(checkpoint().at) }
+
+// A time in the month that every scene starts in, as in `march(1, "09:00:00")`.
+pub fn march(day: Int, time_of_day: Str) -> Moment {
+  time.parse("2027-03-{day.zero_pad(2)}T{time_of_day}Z") else panic("that isn't a time")
+}
+
+pub fn set_clock(to: Moment) { move_clock(to - now()) }
 
 pub fn add_ride(id: Str) {
   body = json.object().put("id", id).put("name", "The {id}").finish()
@@ -99,6 +107,23 @@ pub fn with_comet(scene: fn()) {
     add_ride("comet")
     for n in 1..=2 {
       add_vehicle("car-{n}", "comet")
+      add_component("wheel-{n}")
+      expect move("wheel-{n}", "car-{n}").status() == 201
+      _ = inspect("wheel-{n}", "passed")
+    }
+
+    scene()
+  })
+}
+
+// "comet" has car-1 and car-2, "meteor" has car-3 and "rocket" has car-4. Each has the wheel of its
+// own number, which was fitted and passed inspection at 08:00 on 1 March.
+pub fn with_three_rides(scene: fn()) {
+  with_server(() => {
+    set_clock(march(1, "08:00:00"))
+    for ride in ["comet", "meteor", "rocket"] { add_ride(ride) }
+    for (n, ride) in [(1, "comet"), (2, "comet"), (3, "meteor"), (4, "rocket")] {
+      add_vehicle("car-{n}", ride)
       add_component("wheel-{n}")
       expect move("wheel-{n}", "car-{n}").status() == 201
       _ = inspect("wheel-{n}", "passed")
