@@ -1,7 +1,8 @@
 import server/scenarios { day, move_clock }
 import ./park {
-  correct_move, cycles, cycles_since, faults, inspect, lock_out, log_trips, may_open, mechanic,
-  move, now, operator, run_for_an_hour, supervisor, void_as, with_comet,
+  correct_move, cycles, cycles_since, faults, inspect, lock_out, log_trips, march, may_open,
+  mechanic, move, now, operator, run_for_an_hour, set_clock, supervisor, void_as, with_comet,
+  with_three_rides,
 }
 
 with scenarios
@@ -82,6 +83,29 @@ test "a move can't be backdated into trips that have been counted" {
     expect move("wheel-1", none, opening).text_at("error") == "trips_logged_since"
     expect move("wheel-2", "car-1", opening).text_at("error") == "trips_logged_since"
     expect move("wheel-2", none, opening).status() == 201
+  })
+}
+
+test "a move can't reach back into an entry by even a millisecond" {
+  with_three_rides(() => {
+    set_clock(march(2, "09:00:00"))
+    expect log_trips("car-1", 60, march(1, "09:00:00"), march(1, "17:00:00")).status() == 201
+
+    refusal = move("wheel-1", none, march(1, "16:59:59.999"))
+    expect refusal.status() == 409 and refusal.text_at("error") == "trips_logged_since"
+    expect move("wheel-1", none, march(1, "17:00:00.000")).status() == 201
+    expect cycles("wheel-1") == 60
+  })
+}
+
+test "a move can't reach back into the last day of an entry that covers several" {
+  with_three_rides(() => {
+    set_clock(march(5, "09:00:00"))
+    expect log_trips("car-2", 90, march(1, "09:00:00"), march(4, "17:00:00")).status() == 201
+
+    refusal = move("wheel-2", none, march(4, "12:00:00"))
+    expect refusal.status() == 409 and refusal.text_at("error") == "trips_logged_since"
+    expect operator().get("/components/wheel-2").text_at("vehicle") == "car-2"
   })
 }
 
