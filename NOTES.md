@@ -40,6 +40,7 @@
 6. No lockout, move, inspection or logged trip is lost once it's acknowledged. A mistaken entry is
    marked or overridden, and not erased.
 7. A ride is never cleared while a move onto or off one of its vehicles is dated in the future.
+8. No move reaches back into counted trips, by however little, and however long their entry is.
 
 ## Other rules
 

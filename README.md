@@ -119,6 +119,7 @@ Checked as each change is saved, but not proved, since it reads an index on disk
 - No move reaches back into trips that have been counted. This is what keeps a component's counts in
   step with the moves as they finally stand. The check and the route look for those trips in the
   same way, so finding them is only tested, as is that the counts equal the sum of all its entries.
+  The tests try moves a millisecond into an entry, and entries from a millisecond to centuries long.
 
 Only tested, by examples, against a plain model of the spec, and under simulated crashes and races:
 

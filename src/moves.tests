@@ -1,7 +1,7 @@
 import server/scenarios { wait }
 import ./park {
-  add_component, add_ride, add_vehicle, correct_move, inspect, may_open, mechanic, move, now,
-  operator, supervisor, with_server,
+  add_component, add_ride, add_vehicle, correct_move, cycles, inspect, log_trips, may_open,
+  mechanic, move, now, operator, supervisor, with_server,
 }
 
 with scenarios
@@ -94,5 +94,40 @@ test "in whatever order moves are recorded, a component is where the latest put 
       latest = accepted.max_by(each => each.order()) else panic("the first move is accepted")
       expect place_of_wheel() == (latest.car.map(n => json.quote("car-{n}")) else "null")
     }
+  })
+}
+
+const most_ms = 20_000_000_000_000  // That's over 600 years.
+
+type Milliseconds = Int where 1 <= it <= most_ms
+data Entry { length: Milliseconds, ended_ago: Milliseconds }
+type Entries = List<Entry> where 1 <= it.size <= 3
+
+test "no move reaches back into counted trips, by however little, and however long their entry" (
+  entries: Entries,
+  reach: Milliseconds,
+) {
+  with_two_cars(() => {
+    start = now()
+    add_component("spare")
+    expect move("wheel-1", "car-1", start - 1ms * (3 * most_ms)).status() == 201
+
+    ends = entries.map(entry => start - 1ms * entry.ended_ago)
+    for i, to in ends {
+      expect log_trips("car-1", 10, to - 1ms * entries[i].length, to).status() == 201
+    }
+
+    // The wheel would keep trips that it never made, and the spare would miss some that it did.
+    for to in ends {
+      for at in [to - 1ms, to - 1ms * reach] {
+        expect move("wheel-1", none, at).text_at("error") == "trips_logged_since"
+        expect move("spare", "car-1", at).text_at("error") == "trips_logged_since"
+      }
+    }
+
+    last_end = ends.max() else panic("there's at least one entry")
+    expect move("wheel-1", none, last_end).status() == 201
+    expect move("spare", "car-1", last_end).status() == 201
+    expect cycles("wheel-1") == 10 * entries.size and cycles("spare") == 0
   })
 }

@@ -169,7 +169,7 @@ test "a move ends just when a later one takes over" {
 }
 
 test "no move reaches back into trips that have been counted" {
-  at = each(morning + 30m, morning + 1h)
+  at = each(morning + 30m, morning + 1h - 1ms, morning + 1h)
   is_after_the_trips = at == five_trips.span.to
   expect is_after_the_trips
     == is_allowed(mia, state => move_wheel(edit state, at, Move { ..wheel_refitted, at }))
