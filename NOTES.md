@@ -1,33 +1,5 @@
 # Notes
 
-## Open questions for the owner
-
-- **What happens to a lockout whose mechanic has left or lost their token?** The spec allows no
-  exception, so no route removes it, and no route issues a token either, since that would let a
-  supervisor act as the mechanic. Whoever runs the server can give that mechanic's name a new token
-  in the staff file. Control of that file is therefore control of every lockout.
-- **Is a component overdue on reaching an interval, or only once past it?** We refuse on reaching
-  it, since one more trip would pass it. A day is 24 hours from the inspection, not a calendar day.
-- **May a component that has never been inspected run?** The spec doesn't say. We refuse.
-- **May a ride open with parts missing?** Nothing records which parts a vehicle needs, so taking a
-  bad component off clears its cause, and a ride with no components on record may open. Each answer
-  says how many components were checked.
-- **Should a ride be refused while its records are known to be behind?** It may be cleared when a
-  full store refuses trips and moves, and partway through a correction, before the voided trips and
-  overridden moves are recorded again. A mechanic's lockout is the only hold. The service could
-  instead name each of these as a cause, which would close rides more often.
-- **Should an inspection that was dated in the future ever count?** It does once the clock catches
-  up, so under a clock that was 3 days fast, a 7-day inspection lasts until the 10th day. We could
-  instead demand a new one.
-- **Should a mistaken move that's been undone still split an entry?** The correction is a move too,
-  so trips across its time are logged in two parts, though the component never left. We could
-  instead accept them as one.
-- **Should a vehicle's moves between rides be kept on record?** Taking one off can clear its ride,
-  but only its present ride is stored. We could keep a history, as for components.
-- **Should one mechanic be able to fill the server's memory?** Lockouts stay in memory even once
-  they're removed, and there's no quota, since one could refuse a real lockout. Each 64 MB holds
-  about 5,000 with the longest reason. After that and the reserve, nobody can place one.
-
 ## Rules that must always hold
 
 1. Nobody but me can remove my lockout, not even a supervisor.
@@ -48,9 +20,20 @@
   read.
 - A lockout belongs to a name in the staff file, whatever that name's role later becomes. So never
   give a name to a second person.
+- No route removes the lockout of a mechanic who has left or lost their token, and none issues a
+  token. Whoever runs the server can give that name a new one in the staff file, so control of that
+  file is control of every lockout.
+- Lockouts have no quota, and stay in memory even once they're removed. Each 64 MB holds about 5,000
+  with the longest reason.
+- A component is overdue on reaching an interval. A day is 24 hours from the inspection, and not a
+  calendar day. A component that has never been inspected closes its ride.
+- Missing parts are no cause. Taking a bad component off clears its cause, and a ride with no
+  components on record may open. Each answer says how many components were checked.
+- A full store and a half-done correction aren't causes.
 - Trips go to the components that were fitted when they were made, however late they're logged.
 - An entry for a time when nothing was fitted to its vehicle is accepted, and counts for nothing.
 - An entry whose time spans a move on its vehicle is refused, and has to be logged in two parts.
+  A mistaken move that's been undone still splits an entry, since the correction is a move too.
 - While a move onto or off a vehicle is dated after the present, because the clock was set back,
   its trips are refused (`move_in_future`). A mechanic corrects that move with the right `at`.
 - Such a move closes whichever ride its vehicle is now on, and none if it's on no ride. That lasts
@@ -63,6 +46,8 @@
 - Voiding a component's last inspection leaves it uninspected. The one before doesn't come back.
 - An inspection that's dated after the present, because the clock was set back, closes the ride
   until the component is inspected again or the clock catches up.
+- An inspection or a move that was dated in the future counts by its recorded time once the clock
+  catches up.
 - Trips that are logged while the clock is behind a component's last inspection count toward the
   next one, whatever their times.
 - A move with `at` is refused (`moved_since`) if the component has a later move, or was fitted at
@@ -73,6 +58,7 @@
   voided, and they're logged again afterward. Trips that a fast clock dated in the future hold up
   every move on their vehicle in the same way.
 - A vehicle takes its components with it to another ride. On no ride, they keep no ride closed.
+  A vehicle's rides have no history, so only its present one is stored.
 - New intervals apply at once, so longer ones can clear an overdue component. The server's log
   records who changed them, and from what.
 - When memory or the disk is nearly full, writes get 507. A lockout, a failed inspection and the

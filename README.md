@@ -1,8 +1,8 @@
 # Ride opening clearance
 
 An HTTP service that says whether an amusement ride may open. It keeps the park's rides, vehicles
-and components, with their inspections, cycle counts and mechanics' lockouts. NOTES.md has the open
-questions and the finer rules.
+and components, with their inspections, cycle counts and mechanics' lockouts. NOTES.md has the finer
+rules.
 
 ## Running it
 
@@ -74,6 +74,19 @@ Any staff may `GET /components/:id`, and `GET` any `POST` path above but the two
 records. A list takes `limit` and `cursor`, and returns `items` and `next`. Times are RFC 3339, and
 an optional one defaults to now. Send an `Idempotency-Key` header to make a write safe to retry for
 a day. `GET /healthz` needs no token.
+
+## When the records are wrong or behind
+
+**After a fast clock is put right,** an inspection or a move that it dated in the future closes its
+ride only until the clock catches up. From then on, it counts by its recorded time. Under a clock
+that was 3 days fast, a 7-day inspection lasts until the 10th day, and trips made in those 3 days go
+by where the component was before its move. So don't wait for the refusal to pass. Inspect the
+component again, or correct the move with its true `at` and `is_correction`.
+
+**A full store and a half-done correction don't close a ride.** A full store refuses trips and
+moves, and partway through a correction, the voided trips and overridden moves are still to be
+recorded again. In either case, a mechanic should lock the ride out until its records have caught
+up.
 
 ## What's proved, and what's only tested
 
