@@ -13,6 +13,9 @@
    marked or overridden, and not erased.
 7. A ride is never cleared while a move onto or off one of its vehicles is dated in the future.
 8. No move reaches back into counted trips, by however little, and however long their entry is.
+9. A ride with requirements is never cleared with too few or too many vehicles, or while one of them
+   has too few or too many of a listed kind.
+10. Only a supervisor changes what a ride requires, and every change stays on record.
 
 ## Other rules
 
@@ -27,8 +30,20 @@
   with the longest reason.
 - A component is overdue on reaching an interval. A day is 24 hours from the inspection, and not a
   calendar day. A component that has never been inspected closes its ride.
-- Missing parts are no cause. Taking a bad component off clears its cause, and a ride with no
-  components on record may open. Each answer says how many components were checked.
+- Taking a bad component off clears its faults from the ride. The gap is a cause only if the ride's
+  requirements list that kind. Each answer says how many components were checked.
+- The requirements that were recorded last are in force at once, whatever the clock read, and
+  replace the earlier ones whole. So a ride that has some can't go back to having none.
+- Two kinds match if they differ only in the case of A to Z, or in spaces at either end. A tab or a
+  no-break space isn't a space here, and `É` doesn't match `é`. Replies keep a kind as it was written.
+- A component counts on the vehicle that its own record shows, after any late move or correction,
+  and even if that move is dated in the future. A faulty one still counts as fitted.
+- A kind that isn't listed may be fitted in any number, and still has to be fit to run.
+- An incomplete vehicle still counts as a vehicle. It's judged by the ride that it's now on, and on
+  no ride it closes nothing.
+- Requirements never refuse a move, a vehicle or an entry of trips, and change no cycle count.
+- Requirements have no quota, and stay in memory even once they're replaced.
+- Looking at a vehicle with an empty `?ride=` gets 404, like any other unknown ride.
 - A full store and a half-done correction aren't causes.
 - Trips go to the components that were fitted when they were made, however late they're logged.
 - An entry for a time when nothing was fitted to its vehicle is accepted, and counts for nothing.
@@ -70,3 +85,5 @@
 - An id has up to 64 lower-case letters, digits, hyphens or underscores. A name or a kind has up to
   200 characters, and a reason or a note 2,000. One entry has up to a million trips. An interval is
   up to 36,500 days and a trillion cycles, which is also the most starting cycles.
+- Each number in a ride's requirements is 1 to 1,000, and the minimum isn't above the maximum. They
+  list 1 to 50 kinds, no two of which match.
