@@ -12,11 +12,20 @@ table role_numbered(number: Int) -> Role? {
   else => none
 }
 
-pub type Action = register | set_intervals | move | inspect | lock_out | log_cycles | void_cycles
+pub type Action =
+  | register
+  | set_intervals
+  | set_requirements
+  | move
+  | inspect
+  | lock_out
+  | log_cycles
+  | void_cycles
 
 // Roles aren't ranks: a supervisor can't do a mechanic's or an operator's job.
 table role_for(action: Action) -> Role {
   :register or :set_intervals or :void_cycles => :supervisor
+  :set_requirements                           => :supervisor
   :move or :inspect or :lock_out              => :mechanic
   :log_cycles                                 => :operator
 }

@@ -14,6 +14,7 @@ import ./components
 import ./inspections
 import ./lockouts
 import ./moves
+import ./requirements
 import ./rides
 import ./state { database }
 import ./trips
@@ -22,6 +23,7 @@ import ./vehicles
 fn add_routes(edit router: http.Router<Text>, staff_file: Path) {
   router.require_sign_in()
   rides.add_routes(edit router)
+  requirements.add_routes(edit router)
   vehicles.add_routes(edit router)
   components.add_routes(edit router)
   moves.add_routes(edit router)

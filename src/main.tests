@@ -6,8 +6,8 @@ import server/request_search
 import server/scenarios { Reply, anonymous, move_clock, power_loss, reload_config, start }
 import ./park {
   add_component, add_ride, add_vehicle, clearance, correct_move, cycles, inspect, lock_out,
-  log_trips, may_open, mechanic, move, now, operator, other_mechanic, person, run_for_an_hour,
-  staff_file, supervisor, void_as, with_comet, with_server,
+  log_trips, makers_manual, may_open, mechanic, move, now, operator, other_mechanic, person,
+  run_for_an_hour, set_requirements, staff_file, supervisor, void_as, with_comet, with_server,
 }
 
 with scenarios
@@ -107,6 +107,7 @@ test "whatever fails, an acknowledged entry is kept and a retry doesn't count tw
 fn set_up_ride(name: Str) -> Customer {
   (car, wheel) = ("{name}-car", "{name}-wheel")
   add_ride(name)
+  _ = set_requirements(name, makers_manual)
   add_vehicle(car, name)
   add_component(wheel)
   expect move(wheel, car).status() == 201
@@ -126,6 +127,7 @@ fn set_up_ride(name: Str) -> Customer {
       (supervisor(), "POST DELETE /rides/:ride_id/lockouts/*"),
       (supervisor(), "POST /components/:component_id/*"),
       (mechanic(), "POST /vehicles/*"),
+      (mechanic(), "POST /rides/:ride_id/requirements"),
     ],
   }
 }

@@ -40,6 +40,25 @@ pub fn add_ride(id: Str) {
   expect supervisor().post("/rides", body).status() == 201
 }
 
+// Each part is a kind and its count.
+pub fn requirements_body(min_vehicles: Int, max_vehicles: Int, parts: [(Text, Int)]) -> Text {
+  json.object()
+    .put("min_vehicles", min_vehicles)
+    .put("max_vehicles", max_vehicles)
+    .put("parts", parts.map(((kind, count)) => PartRequest { kind, count }))
+    .put("reason", "maker's manual")
+    .finish()
+}
+
+data PartRequest is json.Json { kind: Text, count: Int }
+
+pub const makers_manual = requirements_body(2, 3, [("wheel", 2), ("lap bar", 1)])
+
+// Returns their id.
+pub fn set_requirements(ride: Str, body: Str) -> Text {
+  supervisor().post("/rides/{ride}/requirements", body).text_at("id")
+}
+
 pub fn add_vehicle(id: Str, ride: Str) {
   body = json.object().put("id", id).put("ride", ride).finish()
   expect supervisor().post("/vehicles", body).status() == 201

@@ -5,7 +5,7 @@ part of state
 pub State is saved_state.Stored {
   fn rules(before: State, after: State, edit tx: Tx) {
     // A new table won't compile until it's listed here.
-    State { rides, vehicles, components, moves, inspections, trips, lockouts } = after
+    State { rides, requirements, vehicles, components, moves, inspections, trips, lockouts } = after
 
     nothing_removed = rides.all_changes(before.rides, (_, _, ride) => ride is not none)
       and vehicles.all_changes(before.vehicles, (_, _, vehicle) => vehicle is not none)
@@ -23,6 +23,31 @@ pub State is saved_state.Stored {
       rides_by_role and vehicles_by_role,
     )
     proved require kept_placing
+
+    requirements_stay = requirements.all_changes(before.requirements, (_, was, now) => {
+      (none, some(made)) = (was, now) else return false
+      made.by == tx.user_id and made.at == tx.now and access.may(tx, :set_requirements)
+    })
+
+    kept_requirements =
+      tx.keeps_rule("only supervisors record requirements, which stay on record", requirements_stay)
+    proved require kept_requirements
+
+    in_force_at_once = requirements.all_changes(before.requirements, ((ride_id, id), _, _) => {
+      rides.get(ride_id)?.requirements == id
+    })
+
+    only_by_recording = rides.all_changes(before.rides, (ride_id, was, now) => {
+      if was?.requirements == now?.requirements { return true }
+      id = now?.requirements else return false
+      requirements.has((ride_id, id)) and not before.requirements.has((ride_id, id))
+    })
+
+    kept_in_force = tx.keeps_rule(
+      "the requirements in force are the last ones recorded",
+      in_force_at_once and only_by_recording,
+    )
+    proved require kept_in_force
 
     components_by_role = components.all_changes(before.components, (_, was, now) => {
       later = now else return true

@@ -24,7 +24,31 @@ pub type Name = Text
 pub type Remark = Text
   where not it.is_blank() and it.char_count() <= 2_000, "must be 1 to 2,000 characters"
 
-pub data Ride { name: Name }
+// `requirements` is the id of those in force.
+pub data Ride { name: Name, requirements: Text? = none }
+
+// Two kinds match if they have the same key.
+pub fn kind_key(kind: Str) -> Text { kind.trim_chars(" ").lower_ascii() }
+
+pub type Quantity = Int where 1 <= it <= 1_000
+pub data Part is Json { kind: Name, count: Quantity }
+
+pub type Parts = List<Part>
+  where is_parts_list(it), "must have 1 to 50 kinds, no two of which match"
+
+fn is_parts_list(parts: [Part]) -> Bool {
+  1 <= parts.size <= 50 and Set.of(parts.map(part => kind_key(part.kind))).size == parts.size
+}
+
+// How many vehicles a ride needs, and the parts that each of them needs.
+pub data Requirements {
+  min_vehicles: Quantity,
+  max_vehicles: Quantity,
+  parts: Parts,
+  reason: Remark,
+  by: Text,
+  at: Moment,
+} where min_vehicles <= max_vehicles
 
 // A vehicle that's in the workshop has no ride.
 pub data Vehicle { ride: Text? }
@@ -138,6 +162,8 @@ pub LockoutIndexes is store.Indexes<(Text, Text), Lockout> {
 
 pub type State {
   pub rides: store.Table<Text, Ride> = store.Table(),
+  // by ride and id
+  pub requirements: store.Table<(Text, Text), Requirements> = store.Table(),
   pub vehicles: store.Table<Text, Vehicle, store.InMemory, VehicleIndexes> = store.Table(),
   pub components: store.Table<Text, Component> = store.Table(),
   // by component and id

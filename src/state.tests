@@ -21,9 +21,19 @@ const five_trips = Trips {
   logged_at: morning + 1h,
 }
 
+const one_wheel_each = Requirements {
+  min_vehicles: 1,
+  max_vehicles: 2,
+  parts: [Part { kind: "wheel", count: 1 }],
+  reason: "maker's manual",
+  by: "sue",
+  at: morning + 1h,
+}
+
 fn small_park() -> State {
   var state = State {}
   state.rides.insert("comet", Ride { name: "The Comet" })
+  for id in ["1", "2"] { add_requirements(edit state, id, one_wheel_each) }
   state.vehicles.insert("car-1", Vehicle { ride: "comet" })
   intervals = Intervals { days: 7, cycles: 100 }
   state.components.insert("wheel-1", Component { kind: "wheel", intervals, cycles: 50 })
@@ -40,6 +50,15 @@ fn small_park() -> State {
   add_trips(edit state, "2", five_trips)
   state.lockouts.insert(("comet", "1"), mias_lockout)
   state
+}
+
+fn put_in_force(edit state: State, id: Text?) {
+  expect state.rides.update("comet", ride => { ride.requirements = id })
+}
+
+fn add_requirements(edit state: State, id: Str, requirements: Requirements) {
+  state.requirements.put(("comet", id), requirements)
+  put_in_force(edit state, id)
 }
 
 fn edit_wheel(edit state: State, change: fn(edit Component)) {
@@ -99,6 +118,43 @@ test "only supervisors change a component's intervals, and nobody its kind" {
 
     expect not is_allowed(person, state => edit_wheel(edit state, wheel => { wheel.kind = "bar" }))
   }
+}
+
+test "only supervisors record requirements, which stay on record" {
+  for person in [olive, mia, sue] {
+    own = Requirements { ..one_wheel_each, by: person.name }
+    expect (person == sue) == is_allowed(person, state => add_requirements(edit state, "3", own))
+  }
+
+  for forged in [
+    Requirements { ..one_wheel_each, by: "mia" },
+    Requirements { ..one_wheel_each, at: morning },
+  ] {
+    expect not is_allowed(sue, state => add_requirements(edit state, "3", forged))
+  }
+
+  looser = Requirements { ..one_wheel_each, max_vehicles: 3 }
+  for id in ["1", "2"] {
+    expect not is_allowed(sue, state => state.requirements.put(("comet", id), looser))
+    expect not is_allowed(sue, state => state.requirements.remove(("comet", id)))
+  }
+}
+
+test "the requirements in force are the last ones recorded" {
+  expect not is_allowed(sue, state => state.requirements.put(("comet", "3"), one_wheel_each))
+  expect not is_allowed(sue, state => state.requirements.put(("nope", "3"), one_wheel_each))
+  expect not is_allowed(sue, state => put_in_force(edit state, "1"))
+  expect not is_allowed(sue, state => put_in_force(edit state, "3"))
+  expect not is_allowed(sue, state => put_in_force(edit state, none))
+}
+
+test "kinds match if they differ only in the case of A to Z, or in spaces at either end" {
+  for same in ["LAP BAR", "  Lap bar", "lap bar "] { expect kind_key(same) == kind_key("lap bar") }
+  for other in ["lap  bar", "lapbar", "lap bars", "lap bar\t", "\u{a0}lap bar"] {
+    expect kind_key(other) != kind_key("lap bar")
+  }
+
+  expect kind_key("Étrier") != kind_key("étrier")
 }
 
 test "a lockout is placed and removed only by its own mechanic" {

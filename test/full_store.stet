@@ -41,6 +41,17 @@ fn main() {
     panic("a passed inspection used up the reserve")
   }
 
+  requirements = web.Request {
+    method: "POST",
+    body: :json(
+      `{"min_vehicles":2,"max_vehicles":2,"parts":[{"kind":"a","count":1}],"reason":"a"}`
+    ),
+  }
+
+  if client("sue").send("/rides/comet/requirements", requirements).status() != 507 {
+    panic("requirements used up the reserve")
+  }
+
   // A short text is kept whole, and the longest is cut short.
   for n, (text, kept) in [("brakes", "brakes"), ("🔧".repeat(2_000), "🔧".repeat(50) + "…")] {
     lockout = send("/rides/comet/lockouts", "lock-{n}", json.object().put("reason", text))

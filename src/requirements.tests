@@ -1,0 +1,113 @@
+import server/scenarios { day, kill, move_clock, set_disk_fault, start }
+import ./park {
+  add_ride, makers_manual, mechanic, now, operator, requirements_body, set_requirements, supervisor,
+  with_comet,
+}
+
+with scenarios
+
+const path = "/rides/comet/requirements"
+
+fn listed_ids(query: Str = "") -> List<Text> {
+  json.decode<Listing<RequirementsView>>(operator().get(path + query).body).items
+    .map(item => item.id)
+}
+
+test "a supervisor records requirements, which are kept as they were written" {
+  with_comet(() => {
+    before = now()
+    reply = supervisor().post(path, requirements_body(1, 1_000, [(" Wheel", 1_000), ("bar", 1)]))
+    expect reply.status() == 201
+
+    saved = json.decode_strict<RequirementsView>(reply.body)
+    expect saved.min_vehicles == 1 and saved.max_vehicles == 1_000
+    expect saved.parts == [Part { kind: " Wheel", count: 1_000 }, Part { kind: "bar", count: 1 }]
+    expect saved.reason == "maker's manual" and saved.by == "sue" and before <= saved.at <= now()
+
+    kill()
+    start([])
+    expect mechanic().get(path).json_at("items") == "[{reply.body}]"
+  })
+}
+
+test "a ride's own requirements are listed in pages, last recorded first, whatever the clock read" {
+  with_comet(() => {
+    add_ride("comet-2")
+    _ = set_requirements("comet-2", makers_manual)
+    expect listed_ids() == [] and operator().get("/rides/nope/requirements").status() == 404
+
+    first = set_requirements("comet", makers_manual)
+    move_clock(day * 3)
+    second = set_requirements("comet", makers_manual)
+    move_clock(day * -3)
+    if each(false, true) {
+      kill()
+      start([])
+    }
+
+    third = set_requirements("comet", makers_manual)
+    expect listed_ids("?limit=2") == [third, second]
+    expect listed_ids("?cursor={operator().get("{path}?limit=2").text_at("next")}") == [first]
+  })
+}
+
+test "the wrong role, an unknown ride and an invalid body record nothing" {
+  with_comet(() => {
+    id = set_requirements("comet", makers_manual)
+    for by in [mechanic(), operator()] {
+      reply = by.post(path, makers_manual)
+      expect reply.status() == 403 and reply.text_at("error") == "wrong_role"
+    }
+
+    expect supervisor().post("/rides/nope/requirements", makers_manual).status() == 404
+
+    for body in [
+      requirements_body(0, 3, [("wheel", 2)]),
+      requirements_body(4, 3, [("wheel", 2)]),
+      requirements_body(2, 1_001, [("wheel", 2)]),
+      requirements_body(2, 3, []),
+      requirements_body(2, 3, List.filled_by(51, n => ("kind {n}", 1))),
+      requirements_body(2, 3, [("wheel", 0)]),
+      requirements_body(2, 3, [("wheel", 1_001)]),
+      requirements_body(2, 3, [("wheel", 2), ("lap bar", 1), ("Wheel ", 2)]),
+      requirements_body(2, 3, [(" ", 2)]),
+      requirements_body(2, 3, [("w".repeat(201), 2)]),
+      makers_manual.replace("maker's manual", " "),
+      makers_manual.replace("maker's manual", "m".repeat(2_001)),
+      makers_manual.replace(`,"reason":"maker's manual"`, ""),
+      makers_manual.replace(`"min_vehicles":2,`, ""),
+      makers_manual.replace(`"max_vehicles":3,`, ""),
+      makers_manual.replace(`,"count":1`, ""),
+      makers_manual.replace(`"reason"`, `"by":"max","reason"`),
+      `{"min_vehicles":2,"max_vehicles":3,"reason":"no parts"}`,
+    ] {
+      expect supervisor().post(path, body).status() == 400
+    }
+
+    expect listed_ids() == [id]
+  })
+}
+
+test "the largest requirements are accepted, even with their characters escaped" {
+  with_comet(() => {
+    parts = List.filled_by(50, n => ("🎢".repeat(198) + n.zero_pad(2), 1_000))
+    body = requirements_body(1_000, 1_000, parts).replace("maker's manual", "🎢".repeat(2_000))
+    reply = supervisor().post(path, body.replace("🎢", `\ud83c\udfa2`))
+    expect reply.status() == 201 and reply.text_at("parts.49.kind") == parts[49].0
+  })
+}
+
+test "a full disk refuses requirements, and a retry doesn't record them again" {
+  with_comet(() => {
+    retrying = supervisor().with_header("idempotency-key", "manual")
+    set_disk_fault(:full)
+    expect retrying.post(path, makers_manual).status() == 507
+    set_disk_fault(:ok)
+
+    first = retrying.post(path, makers_manual)
+    later = set_requirements("comet", makers_manual)
+    retry = retrying.post(path, makers_manual)
+    expect retry.status() == 201 and retry.body == first.body
+    expect listed_ids() == [later, first.text_at("id")]
+  })
+}
