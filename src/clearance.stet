@@ -2,9 +2,10 @@
 import json { Json }
 import server/http { Request, SignedIn }
 import server/verbs { Verbs }
+import ./completeness { WrongPart, WrongVehicleCount, wrong_parts_of, wrong_vehicle_count_of }
 import ./counting { FutureMove, future_moves_on, is_dated_after, is_recorded, was_fitted }
 import ./faults { Fault, faults_of, has_fault, is_fit_to_run }
-import ./state { read_now, State, Trips }
+import ./state { is_on_vehicle, is_vehicle_of, read_now, State, Trips }
 
 pub fn add_routes(edit router: http.Router<Text>) {
   router.read("GET /rides/:ride_id/clearance", show)
@@ -17,15 +18,20 @@ fn show(_: SignedIn<Text>, request: Request, ride_id: Str) -> Clearance {
   })
 }
 
-data Clearance is Json {
+data Clearance {
   ride: Text,
   may_open: Bool,
   checked_at: Moment,
   components_checked: Int,
+  requirements: Text?,
   lockouts: List<StandingLockout>,
   faulty_components: List<FaultyComponent>,
   future_moves: List<FutureMove>,
+  wrong_vehicle_count: WrongVehicleCount?,
+  wrong_parts: List<WrongPart>,
 }
+
+Clearance is Json { writes_null = true }
 
 data StandingLockout { id: Text, mechanic: Text, reason: Text, placed_at: Moment }
 data FaultyComponent { id: Text, kind: Text, vehicle: Text, faults: List<Fault> }
@@ -60,7 +66,9 @@ fn decide(state: State, ride_id: Str, now: Moment) -> Clearance {
   claim result.may_open
     == (result.lockouts.is_empty()
       and result.faulty_components.is_empty()
-      and result.future_moves.is_empty())
+      and result.future_moves.is_empty()
+      and result.wrong_vehicle_count is none
+      and result.wrong_parts.is_empty())
   claim every id: Text {
     result.lockouts.any(named => named.id == id) == is_standing(state, ride_id, id)
   }
@@ -83,14 +91,23 @@ fn decide(state: State, ride_id: Str, now: Moment) -> Clearance {
   fitted = fitted_to_ride(state, ride_id)
   faulty_components = fitted.filter_map(each => as_faulty(state, each, now))
   future_moves = future_moves_of_ride(state, ride_id, now)
+  wrong_vehicle_count = wrong_vehicle_count_of(state, ride_id)
+  wrong_parts = wrong_parts_of(state, state.vehicles_on(ride_id), ride_id)
   Clearance {
     ride: ride_id,
-    may_open: lockouts.is_empty() and faulty_components.is_empty() and future_moves.is_empty(),
+    may_open: lockouts.is_empty()
+      and faulty_components.is_empty()
+      and future_moves.is_empty()
+      and wrong_vehicle_count is none
+      and wrong_parts.is_empty(),
     checked_at: now,
     components_checked: fitted.size,
+    requirements: state.rides.get(ride_id)?.requirements,
     lockouts,
     faulty_components,
     future_moves,
+    wrong_vehicle_count,
+    wrong_parts,
   }
 }
 
@@ -110,7 +127,7 @@ fn fitted_to_ride(state: State, ride_id: Str) -> List<Fitted> {
   }
 
   var fitted = List<Fitted>()
-  vehicles = vehicles_on(state, ride_id)
+  vehicles = state.vehicles_on(ride_id)
   for done, vehicle in vehicles {
     invariant every id: Text {
       fitted.any(each => each.component == id)
@@ -123,23 +140,16 @@ fn fitted_to_ride(state: State, ride_id: Str) -> List<Fitted> {
   fitted
 }
 
-fn vehicles_on(state: State, ride_id: Str) -> List<Text> {
-  claim every id: Text { result.has(id) == is_vehicle_of(state, id, ride_id) }
-
-  state.vehicles.all_with_key(it => it.ride, ride_id).keys()
-}
-
 fn fitted_to_vehicle(state: State, vehicle: Str) -> List<Fitted> {
   claim every id: Text {
     result.any(each => each.component == id) == is_on_vehicle(state, id, vehicle)
   }
 
-  current_moves = state.moves.all_with_key(it => it.current_on, vehicle).keys()
-  current_moves.map(((component, _)) => Fitted { component, vehicle })
+  state.components_on(vehicle).map(component => Fitted { component, vehicle })
 }
 
 fn as_faulty(state: State, fitted: Fitted, now: Moment) -> FaultyComponent? {
-  component = state.components.get(fitted.component) else panic("components are never removed")
+  component = state.listed_component(fitted.component)
   faults = faults_of(component, now)
   if faults.is_empty() { return none }
   FaultyComponent { id: fitted.component, kind: component.kind, vehicle: fitted.vehicle, faults }
@@ -163,7 +173,7 @@ fn future_moves_of_ride(state: State, ride_id: Str, now: Moment) -> List<FutureM
     }
   }
 
-  in_order(vehicles_on(state, ride_id).flat_map(vehicle => future_moves_on(state, vehicle, now)))
+  in_order(state.vehicles_on(ride_id).flat_map(vehicle => future_moves_on(state, vehicle, now)))
 }
 
 fn in_order(take moves: List<FutureMove>) -> List<FutureMove> {
@@ -206,17 +216,5 @@ spec fn is_in_order(moves: [FutureMove]) -> Bool {
 spec fn is_on_ride(state: State, component_id: Str, ride_id: Str) -> Bool {
   any vehicle_id: Text {
     is_vehicle_of(state, vehicle_id, ride_id) and is_on_vehicle(state, component_id, vehicle_id)
-  }
-}
-
-spec fn is_vehicle_of(state: State, vehicle_id: Str, ride_id: Str) -> Bool {
-  state.vehicles.row(vehicle_id) is some(vehicle) and vehicle.ride == ride_id
-}
-
-spec fn is_on_vehicle(state: State, component_id: Str, vehicle_id: Str) -> Bool {
-  any move_id: Text {
-    state.moves.row((component_id, move_id)) is some(move)
-      and move.until is none
-      and move.vehicle == vehicle_id
   }
 }

@@ -64,10 +64,15 @@ pub fn add_vehicle(id: Str, ride: Str) {
   expect supervisor().post("/vehicles", body).status() == 201
 }
 
+pub fn move_vehicle(id: Str, ride: Text?) {
+  body = json.object().put("ride", ride).finish()
+  expect mechanic().put("/vehicles/{id}/ride", body).status() == 200
+}
+
 // It's due for inspection every 7 days or 100 cycles.
-pub fn add_component(id: Str) {
+pub fn add_component(id: Str, kind: Str = "wheel") {
   intervals = json.object().put("days", 7).put("cycles", 100)
-  body = json.object().put("id", id).put("kind", "wheel").object("intervals", intervals).finish()
+  body = json.object().put("id", id).put("kind", kind).object("intervals", intervals).finish()
   expect supervisor().post("/components", body).status() == 201
 }
 
@@ -120,6 +125,20 @@ pub fn lock_out(by: TestClient, ride: Str) -> Text {
 pub fn clearance(ride: Str) -> Reply { operator().get("/rides/{ride}/clearance") }
 pub fn may_open(ride: Str) -> Bool { clearance(ride).json_at("may_open") == "true" }
 
+// Each item is a vehicle, a kind, the count that's required and the count that's fitted.
+pub fn wrong_parts_json(items: [(Str, Str, Int, Int)]) -> Text {
+  objects = items.map(((vehicle, kind, required, fitted)) => {
+    json.object()
+      .put("vehicle", vehicle)
+      .put("kind", kind)
+      .put("required", required)
+      .put("fitted", fitted)
+      .finish()
+  })
+
+  "[{objects.join(",")}]"
+}
+
 // The ride "comet" has wheel-1 on car-1 and wheel-2 on car-2, which have just passed inspection.
 pub fn with_comet(scene: fn()) {
   with_server(() => {
@@ -149,6 +168,30 @@ pub fn with_three_rides(scene: fn()) {
     }
 
     scene()
+  })
+}
+
+// "comet" has car-1, with wheel-1, wheel-2 and bar-1, and car-2, with wheel-3, wheel-4 and bar-2.
+// All were fitted and passed inspection a day ago. It requires `makers_manual`, whose id the scene
+// is given. "meteor" has no vehicles and no requirements.
+pub fn with_complete_comet(scene: fn(Str)) {
+  with_server(() => {
+    for ride in ["comet", "meteor"] { add_ride(ride) }
+    for n in 1..=2 {
+      add_vehicle("car-{n}", "comet")
+      for (id, kind) in [
+        ("wheel-{2 * n - 1}", "wheel"),
+        ("wheel-{2 * n}", "wheel"),
+        ("bar-{n}", "lap bar"),
+      ] {
+        add_component(id, kind)
+        expect move(id, "car-{n}").status() == 201
+        _ = inspect(id, "passed")
+      }
+    }
+
+    move_clock(24h)
+    scene(set_requirements("comet", makers_manual))
   })
 }
 

@@ -201,8 +201,33 @@ pub fn State.component(self, id: Str) -> Component {
   @components.get(id) else fail error.not_found("there's no such component")
 }
 
+pub fn State.listed_component(self, id: Str) -> Component {
+  @components.get(id) else panic("components are never removed")
+}
+
 pub fn State.listed_move(self, key: (Text, Text)) -> Move {
   @moves.get(key) else panic("the key came from this table")
+}
+
+// The requirements that are in force.
+pub fn State.requirements_of(self, ride_id: Str) -> Requirements? {
+  id = try @rides.get(ride_id)?.requirements
+  @requirements.get((ride_id, id)) else panic("requirements are never removed")
+}
+
+// Their ids, in order.
+pub fn State.vehicles_on(self, ride_id: Str) -> List<Text> {
+  claim every id: Text { result.has(id) == is_vehicle_of(self, id, ride_id) }
+
+  @vehicles.all_with_key(it => it.ride, ride_id).keys()
+}
+
+// Their ids, in order.
+pub fn State.components_on(self, vehicle_id: Str) -> List<Text> {
+  @moves
+    .all_with_key(it => it.current_on, vehicle_id)
+    .keys()
+    .map(((component_id, _)) => component_id)
 }
 
 pub fn State.vehicle_of(self, component_id: Str) -> Text? {
@@ -213,4 +238,18 @@ pub fn State.vehicle_of(self, component_id: Str) -> Text? {
 // Whether any of the vehicle's entries that still count ended after `moment`.
 pub fn State.has_trips_since(self, vehicle_id: Str, moment: Moment) -> Bool {
   @trips.all_by(it => it.ended).under(vehicle_id).after((vehicle_id, moment)).limit(1).count() > 0
+}
+
+// Terms for claims. They read the rows themselves, and no index.
+
+pub spec fn is_vehicle_of(state: State, vehicle_id: Str, ride_id: Str) -> Bool {
+  state.vehicles.row(vehicle_id) is some(vehicle) and vehicle.ride == ride_id
+}
+
+pub spec fn is_on_vehicle(state: State, component_id: Str, vehicle_id: Str) -> Bool {
+  any move_id: Text {
+    state.moves.row((component_id, move_id)) is some(move)
+      and move.until is none
+      and move.vehicle == vehicle_id
+  }
 }
