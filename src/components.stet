@@ -15,7 +15,7 @@ pub fn add_routes(edit router: http.Router<Text>) {
   router.read("GET /components/:component_id", show)
 }
 
-data ComponentView {
+pub data ComponentView {
   id: Text,
   kind: Text,
   vehicle: Text?,
@@ -25,9 +25,9 @@ data ComponentView {
   faults: List<Fault>,
 }
 
-ComponentView is Json { writes_null = true }
+pub ComponentView is Json { writes_null = true }
 
-fn view(state: State, id: Str, component: Component, now: Moment) -> ComponentView {
+pub fn view(state: State, id: Str, component: Component, now: Moment) -> ComponentView {
   Component { kind, intervals, cycles, last_inspection } = component
   vehicle = state.vehicle_of(id)
   faults = faults_of(component, now)

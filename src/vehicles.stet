@@ -4,13 +4,16 @@ import json { Json }
 import server/http { Created, Reply, Request, Response, SignedIn }
 import server/verbs { Verbs }
 import ./access
+import ./completeness { WrongPart, wrong_parts_of }
+import ./components { ComponentView }
 import ./paging { Listing, PageQuery, listing }
-import ./state { database, Tag, Vehicle }
+import ./state { database, read_now, Tag, Vehicle }
 
 pub fn add_routes(edit router: http.Router<Text>) {
   router.write("POST /vehicles", register)
   router.write("PUT /vehicles/:vehicle_id/ride", move)
   router.read("GET /vehicles", list)
+  router.read("GET /vehicles/:vehicle_id", show)
 }
 
 data NewVehicle is Json { id: Tag, ride: Tag }
@@ -53,5 +56,35 @@ fn list(_: SignedIn<Text>, request: Request, query: PageQuery) -> Listing<Vehicl
       id,
       ride: row.ride,
     }))
+  })
+}
+
+// The ride to judge a vehicle by, in place of its own. An empty one is unknown and not left out,
+// or a vehicle in the workshop would pass a check that was never made.
+data TrialRide { ride: Text? }
+TrialRide is http.Query { null_is_none = false }
+
+data VehicleDetails {
+  id: Text,
+  ride: Text?,
+  wrong_parts: List<WrongPart>,
+  components: List<ComponentView>,
+}
+
+VehicleDetails is Json { writes_null = true }
+
+fn show(_: SignedIn<Text>, request: Request, vehicle_id: Str, trial: TrialRide) -> VehicleDetails {
+  read_now(request, (state, now) => {
+    ride = state.vehicle(vehicle_id).ride
+    if trial.ride is some(id) { _ = state.ride(id) }
+
+    judged_by = trial.ride else ride
+    VehicleDetails {
+      id: vehicle_id,
+      ride,
+      wrong_parts: if judged_by is some(id) { wrong_parts_of(state, [vehicle_id], id) } else { [] },
+      components: state.components_on(vehicle_id)
+        .map(id => { components.view(state, id, state.listed_component(id), now) }),
+    }
   })
 }
