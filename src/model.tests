@@ -4,7 +4,7 @@ import json { Json }
 import server/scenarios { kill, move_clock, start }
 import ./park {
   add_ride, clearance, correct_move, inspect, lock_out, log_trips, mechanic, move, now, operator,
-  person, supervisor, void_as, with_comet,
+  person, requirements_body, set_requirements, supervisor, void_as, with_comet,
 }
 
 type Number = Int where 1 <= it <= 2  // of a wheel or a car
@@ -14,11 +14,15 @@ type Count = Int where 1 <= it <= 3  // Cycles are in fifties.
 type RideName = comet | meteor
 type Staff = mia | max | sue
 
+// What a ride may list beside its wheels, or in their place. No car ever has a bar.
+type PartsList = wheels | shouted_wheels | wheels_then_bar | bar_then_wheels | bar
+
 type Step =
   | wait_hours(Hours)
   | wait_half_a_week
   | set_clock_back(Hours)
   | set_intervals(wheel: Number, is_weekly: Bool, cycles: Count)
+  | set_needs(ride: RideName, cars: (Count, Count), parts: PartsList, wheels: Number)
   | move_wheel(wheel: Number, car: Number?, ago: Hours, is_correction: Bool)
   | move_car(car: Number, ride: RideName?)
   | log(car: Number, count: Count, ended_ago: Hours, extra_length: Hours)
@@ -48,6 +52,7 @@ Limits is Json
 
 data Inspected { path: Text, wheel: Int, has_passed: Bool, hour: Int, is_void: Bool = false }
 data Locked { path: Text, by: Staff, ride: RideName }
+data Needed { id: Text, ride: RideName, min: Int, max: Int, parts: List<(Text, Int)> }
 
 type Model {
   hour: Int = 0,
@@ -57,6 +62,7 @@ type Model {
   trips: List<Logged> = [],
   inspections: List<Inspected> = [],
   lockouts: List<Locked> = [],
+  needs: List<Needed> = [],
 }
 
 fn Model.car_of(self, wheel: Int, hour: Int) -> Number? {
@@ -129,6 +135,31 @@ fn Model.faults(self, wheel: Int) -> List<Text> {
   faults
 }
 
+fn Model.needs_of(self, ride: RideName?) -> Needed? { @needs.last_where(each => each.ride == ride) }
+
+fn Model.wrong_vehicle_count(self, ride: RideName) -> NamedCount? {
+  needed = try @needs_of(ride)
+  actual = [1, 2].count(car => @ride_of_car[car] == ride)
+  if actual < needed.min or actual > needed.max {
+    return NamedCount { min: needed.min, max: needed.max, actual }
+  }
+
+  none
+}
+
+fn Model.wrong_parts(self, car: Int, ride: RideName?) -> List<NamedPart> {
+  needed = @needs_of(ride) else return []
+  var wrong = List<NamedPart>()
+  for (kind, required) in needed.parts {
+    fitted = if kind == "bar" { 0 } else { [1, 2].count(wheel => @place_of(wheel) == car) }
+    if fitted != required {
+      wrong.push(NamedPart { vehicle: "car-{car}", kind, required, fitted })
+    }
+  }
+
+  wrong
+}
+
 fn Model.pass_hours(edit self, hours: Int) {
   move_clock(1h * hours)
   @hour += hours
@@ -145,6 +176,19 @@ fn Model.take_step(edit self, step: Step, zero: Moment) {
       expect supervisor().put("/components/wheel-{wheel}/intervals", json.encode(limits)).status()
         == 200
       @limits_of_wheel[wheel] = limits
+    }
+    :set_needs(ride, (one_end, other_end), list, wheels) => {
+      (fewest, most) = (min(one_end, other_end), max(one_end, other_end))
+      parts: List<(Text, Int)> = match list {
+        :wheels => [("wheel", wheels)]
+        :shouted_wheels => [(" WHEEL ", wheels)]
+        :wheels_then_bar => [("wheel", wheels), ("bar", 1)]
+        :bar_then_wheels => [("bar", 1), ("wheel", wheels)]
+        :bar => [("bar", 1)]
+      }
+
+      id = set_requirements(ride.name, requirements_body(fewest, most, parts))
+      @needs.push(Needed { id, ride, min: fewest, max: most, parts })
     }
     :move_wheel(wheel, car, ago, is_correction) => {
       hour = @hour - ago
@@ -228,22 +272,39 @@ fn Model.wheel(self, wheel: Int) -> Wheel {
   }
 }
 
+data Car is Json { ride: Text?, wrong_parts: List<NamedPart>, components: List<Wheel> }
+
+fn Model.car(self, car: Int, judged_by: RideName?) -> Car {
+  Car {
+    ride: @ride_of_car[car].map(ride => copy ride.name),
+    wrong_parts: @wrong_parts(car, judged_by),
+    components: [1, 2].filter(wheel => @place_of(wheel) == car).map(wheel => @wheel(wheel)),
+  }
+}
+
 data Answer is Json {
   may_open: Bool,
+  requirements: Text?,
   lockouts: List<NamedLockout>,
   faulty_components: List<NamedWheel>,
   future_moves: List<NamedMove>,
+  wrong_vehicle_count: NamedCount?,
+  wrong_parts: List<NamedPart>,
 }
 
 data NamedLockout { mechanic: Text }
 data NamedWheel { id: Text, faults: List<Text> }
 data NamedMove { component: Text, vehicle: Text, at: Moment }
+data NamedCount { min: Int, max: Int, actual: Int }
+data NamedPart { vehicle: Text, kind: Text, required: Int, fitted: Int }
 
 fn Model.answer(self, ride: RideName, zero: Moment) -> Answer {
   lockouts =
     @lockouts.filter(each => each.ride == ride).map(each => NamedLockout { mechanic: each.by.name })
   var faulty_components = List<NamedWheel>(), future_moves = List<NamedMove>()
+  var wrong_parts = List<NamedPart>()
   for car in 1..=2 {
+    if @ride_of_car[car] == ride { wrong_parts += @wrong_parts(car, ride) }
     for wheel in 1..=2 {
       is_on_ride = @place_of(wheel) == car and @ride_of_car[car] == ride
       faults = @faults(wheel)
@@ -260,11 +321,19 @@ fn Model.answer(self, ride: RideName, zero: Moment) -> Answer {
     }
   }
 
+  wrong_vehicle_count = @wrong_vehicle_count(ride)
   Answer {
-    may_open: lockouts.is_empty() and faulty_components.is_empty() and future_moves.is_empty(),
+    may_open: lockouts.is_empty()
+      and faulty_components.is_empty()
+      and future_moves.is_empty()
+      and wrong_vehicle_count is none
+      and wrong_parts.is_empty(),
+    requirements: @needs_of(ride)?.id,
     lockouts,
     faulty_components,
     future_moves,
+    wrong_vehicle_count,
+    wrong_parts,
   }
 }
 
@@ -289,6 +358,16 @@ test "the server agrees with a plain model" (steps: Steps) with scenarios {
 
       for ride in RideName.all {
         expect json.decode<Answer>(clearance(ride.name).body) == model.answer(ride, zero)
+      }
+
+      for car in 1..=2 {
+        for (query, ride) in [
+          ("", model.ride_of_car[car]),
+          ("?ride=meteor", some(RideName.meteor)),
+        ] {
+          expect json.decode<Car>(operator().get("/vehicles/car-{car}{query}").body)
+            == model.car(car, ride)
+        }
       }
     }
   })

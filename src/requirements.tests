@@ -1,7 +1,8 @@
-import server/scenarios { day, kill, move_clock, set_disk_fault, start }
+import tasks
+import server/scenarios { day, kill, move_clock, power_loss, set_disk_fault, start }
 import ./park {
-  add_ride, makers_manual, mechanic, now, operator, requirements_body, set_requirements, supervisor,
-  with_comet,
+  add_ride, clearance, makers_manual, mechanic, now, operator, requirements_body, set_requirements,
+  supervisor, with_comet,
 }
 
 with scenarios
@@ -109,5 +110,42 @@ test "a full disk refuses requirements, and a retry doesn't record them again" {
     retry = retrying.post(path, makers_manual)
     expect retry.status() == 201 and retry.body == first.body
     expect listed_ids() == [later, first.text_at("id")]
+  })
+}
+
+test "while requirements are recorded at once, each clearance goes by the ones that it names" {
+  with_comet(() => {
+    simulate(only: [], () => {
+      seen = tasks.map_index(3, i => {
+        id = set_requirements("comet", requirements_body(3 + i, 9, [("wheel", 3 + i)]))
+        (id, clearance("comet"))
+      })
+
+      last_first = listed_ids()
+      expect last_first.size == 3 and clearance("comet").text_at("requirements") == last_first[0]
+      for (own, answer) in seen {
+        named = answer.text_at("requirements")
+        expect last_first.first_where(id => id == own or id == named) == named
+        sent_by = seen.find_where(((id, _)) => id == named) else panic("nobody sent those")
+        expect answer.int_at("wrong_vehicle_count.min") == 3 + sent_by
+        expect answer.int_at("wrong_parts.0.required") == 3 + sent_by
+      }
+    })
+  })
+}
+
+test "whatever fails, acknowledged requirements are in force, and a retry records them once" {
+  set_time_limit(5m)
+  with_comet(() => {
+    retrying = supervisor().with_header("idempotency-key", "manual")
+    reply = simulate(() => retrying.post(path, makers_manual))
+    if reply.end is :status(201) {
+      expect clearance("comet").text_at("requirements") == reply.text_at("id")
+    }
+
+    id = retrying.post(path, makers_manual).text_at("id")
+    power_loss()
+    start([])
+    expect listed_ids() == [id] and clearance("comet").text_at("requirements") == id
   })
 }
