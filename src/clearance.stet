@@ -1,6 +1,6 @@
 // Whether a ride may open, and if not, every reason why.
 import json { Json }
-import server/http { Request, SignedIn }
+import server/http { Request, Response, SignedIn }
 import server/verbs { Verbs }
 import ./completeness { WrongPart, WrongVehicleCount, wrong_parts_of, wrong_vehicle_count_of }
 import ./counting { FutureMove, future_moves_on, is_dated_after, is_recorded, was_fitted }
@@ -11,10 +11,11 @@ pub fn add_routes(edit router: http.Router<Text>) {
   router.read("GET /rides/:ride_id/clearance", show)
 }
 
-fn show(_: SignedIn<Text>, request: Request, ride_id: Str) -> Clearance {
+// The JSON is written inside the read, where a long refusal isn't stopped by the limit on CPU time.
+fn show(_: SignedIn<Text>, request: Request, ride_id: Str) -> Response {
   read_now(request, (state, now) => {
     _ = state.ride(ride_id)
-    decide(state, ride_id, now)
+    http.json_of(200, decide(state, ride_id, now))
   })
 }
 

@@ -73,18 +73,19 @@ data VehicleDetails {
 
 VehicleDetails is Json { writes_null = true }
 
-fn show(_: SignedIn<Text>, request: Request, vehicle_id: Str, trial: TrialRide) -> VehicleDetails {
+// As for a clearance, the JSON may be long, and so is written inside the read.
+fn show(_: SignedIn<Text>, request: Request, vehicle_id: Str, trial: TrialRide) -> Response {
   read_now(request, (state, now) => {
     ride = state.vehicle(vehicle_id).ride
     if trial.ride is some(id) { _ = state.ride(id) }
 
     judged_by = trial.ride else ride
-    VehicleDetails {
+    fitted = state.components_on(vehicle_id)
+    http.json_of(200, VehicleDetails {
       id: vehicle_id,
       ride,
       wrong_parts: if judged_by is some(id) { wrong_parts_of(state, [vehicle_id], id) } else { [] },
-      components: state.components_on(vehicle_id)
-        .map(id => { components.view(state, id, state.listed_component(id), now) }),
-    }
+      components: fitted.map(id => components.view(state, id, state.listed_component(id), now)),
+    })
   })
 }
