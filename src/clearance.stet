@@ -2,7 +2,10 @@
 import json { Json }
 import server/http { Request, Response, SignedIn }
 import server/verbs { Verbs }
-import ./completeness { WrongPart, WrongVehicleCount, wrong_parts_of, wrong_vehicle_count_of }
+import ./completeness {
+  WrongPart, WrongVehicleCount, has_right_vehicle_count, is_complete, is_vehicle_count_of,
+  is_wrong_part, parts_for, wrong_parts_of, wrong_vehicle_count_of,
+}
 import ./counting { FutureMove, future_moves_on, is_dated_after, is_recorded, was_fitted }
 import ./faults { Fault, faults_of, has_fault, is_fit_to_run }
 import ./state { is_on_vehicle, is_vehicle_of, read_now, State, Trips }
@@ -53,6 +56,12 @@ fn decide(state: State, ride_id: Str, now: Moment) -> Clearance {
   }
 
   claim if result.may_open { has_no_move_after(state, ride_id, now) }
+  claim if result.may_open { has_right_vehicle_count(state, ride_id) }
+  claim if result.may_open {
+    every id: Text {
+      if is_vehicle_of(state, id, ride_id) { is_complete(state, id, parts_for(state, ride_id)) }
+    }
+  }
 
   // The trips that a cleared ride goes on to make count for just the components that were checked.
   claim if result.may_open {
@@ -87,6 +96,13 @@ fn decide(state: State, ride_id: Str, now: Moment) -> Clearance {
   }
 
   claim is_in_order(result.future_moves)
+  claim (result.wrong_vehicle_count is none) == has_right_vehicle_count(state, ride_id)
+  claim if result.wrong_vehicle_count is some(named) { is_vehicle_count_of(state, named, ride_id) }
+  claim every named: WrongPart {
+    result.wrong_parts.has(named)
+      == (is_vehicle_of(state, named.vehicle, ride_id)
+        and is_wrong_part(state, named, parts_for(state, ride_id)))
+  }
 
   lockouts = standing_lockouts(state, ride_id)
   fitted = fitted_to_ride(state, ride_id)

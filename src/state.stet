@@ -209,8 +209,9 @@ pub fn State.listed_move(self, key: (Text, Text)) -> Move {
   @moves.get(key) else panic("the key came from this table")
 }
 
-// The requirements that are in force.
 pub fn State.requirements_of(self, ride_id: Str) -> Requirements? {
+  claim result == in_force(self, ride_id)
+
   id = try @rides.get(ride_id)?.requirements
   @requirements.get((ride_id, id)) else panic("requirements are never removed")
 }
@@ -224,6 +225,8 @@ pub fn State.vehicles_on(self, ride_id: Str) -> List<Text> {
 
 // Their ids, in order.
 pub fn State.components_on(self, vehicle_id: Str) -> List<Text> {
+  claim every id: Text { result.has(id) == is_on_vehicle(self, id, vehicle_id) }
+
   @moves
     .all_with_key(it => it.current_on, vehicle_id)
     .keys()
@@ -241,6 +244,11 @@ pub fn State.has_trips_since(self, vehicle_id: Str, moment: Moment) -> Bool {
 }
 
 // Terms for claims. They read the rows themselves, and no index.
+
+pub spec fn in_force(state: State, ride_id: Str) -> Requirements? {
+  id = try state.rides.row(ride_id)?.requirements
+  state.requirements.row((ride_id, id))
+}
 
 pub spec fn is_vehicle_of(state: State, vehicle_id: Str, ride_id: Str) -> Bool {
   state.vehicles.row(vehicle_id) is some(vehicle) and vehicle.ride == ride_id
