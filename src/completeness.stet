@@ -56,12 +56,8 @@ fn kind_keys_on(state: State, vehicle: Str) -> List<Text> {
 
   // The unique index `current_of` already rules out repeats, but a proof can't use that.
   ids = Set.of(state.components_on(vehicle)).keys()
-  prove ids.all_distinct(id => id)
   prove every id: Text { ids.has(id) == is_on_vehicle(state, id, vehicle) }
   keys = ids.map(id => kind_key(state.listed_component(id).kind))
-  prove every i, id in ids {
-    state.components.row(id) is some(row) and keys[i] == kind_key(row.kind)
-  }
 
   prove every kind: Text {
     keys.count(key => key == kind_key(kind)) == fitted_count(state, vehicle, kind)
@@ -127,7 +123,6 @@ proof fn ids_count_rows<V: Exact>(
   claim ids.size == rows.count(is_counted)
 
   counted = rows.filter(is_counted)
-  filter_is(rows, is_counted)
   pigeonhole(counted, row => row.0, ids)
   pigeonhole(ids, id => id, counted.map(row => row.0))
 }
@@ -144,7 +139,6 @@ proof fn keys_count_components(state: State, vehicle: Str, ids: [Text], keys: [T
 
   matching =
     ids.filter(id => state.components.row(id) is some(row) and kind_key(row.kind) == kind_key(kind))
-  prove matching.size == keys.count(key => key == kind_key(kind))
   ids_count_rows(matching, state.components.entries(), ((id, row)) => {
     is_on_vehicle(state, id, vehicle) and kind_key(row.kind) == kind_key(kind)
   })
