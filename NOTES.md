@@ -35,7 +35,7 @@
 - The requirements that were recorded last are in force at once, whatever the clock read, and
   replace the earlier ones whole. So a ride that has some can't go back to having none.
 - Two kinds match if they differ only in the case of A to Z, or in spaces at either end. A tab or a
-  no-break space isn't a space here, and `É` doesn't match `é`. Replies keep a kind as it was written.
+  no-break space isn't a space here, and `É` doesn't match `é`. Replies keep a kind as written.
 - A component counts on the vehicle that its own record shows, after any late move or correction,
   and even if that move is dated in the future. A faulty one still counts as fitted.
 - A kind that isn't listed may be fitted in any number, and still has to be fit to run.

@@ -1,8 +1,8 @@
 # Ride opening clearance
 
 An HTTP service that says whether an amusement ride may open. It keeps the park's rides, vehicles
-and components, with their inspections, cycle counts and mechanics' lockouts. NOTES.md has the finer
-rules.
+and components, with their inspections, cycle counts and mechanics' lockouts, and the vehicles and
+parts that each ride requires. NOTES.md has the finer rules.
 
 ## Running it
 
@@ -27,7 +27,11 @@ data). It speaks plain HTTP, so put a TLS proxy in front before other machines u
 as() { curl -s -w '\n' "127.0.0.1:8080$2" -H "Authorization: Bearer $1" ${3:+--json "$3"}; }
 
 as $SUE /rides '{"id": "comet", "name": "The Comet"}'
+as $SUE /rides/comet/requirements '{"min_vehicles": 1, "max_vehicles": 3,
+  "parts": [{"kind": "wheel", "count": 1}], "reason": "the manual"}'
 as $SUE /vehicles '{"id": "car-1", "ride": "comet"}'
+as $OLIVE /rides/comet/clearance    # "may_open":false, since car-1 has no wheel
+
 as $SUE /components '{"id": "wheel-1", "kind": "wheel", "intervals": {"days": 7, "cycles": 500}}'
 as $MIA /components/wheel-1/moves '{"vehicle": "car-1", "at": "2027-01-01T07:00:00Z"}'
 as $MIA /components/wheel-1/inspections '{"outcome": "passed"}'
@@ -43,7 +47,9 @@ as $OLIVE /rides/comet/clearance    # "may_open":false, naming the lockout and t
 | Route | Who | Body |
 |-|-|-|
 | `GET /rides/:id/clearance` | any staff | |
+| `GET /vehicles/:id`, optionally with `?ride=` | any staff | |
 | `POST /rides` | supervisor | `id`, `name` |
+| `POST /rides/:id/requirements` | supervisor | `min_vehicles`, `max_vehicles`, `parts` (each a `kind` and a `count`), `reason` |
 | `POST /vehicles` | supervisor | `id`, `ride` |
 | `POST /components` | supervisor | `id`, `kind`, `intervals`, optional `cycles` already made |
 | `PUT /components/:id/intervals` | supervisor | `days`, `cycles` |
@@ -59,8 +65,8 @@ as $OLIVE /rides/comet/clearance    # "may_open":false, naming the lockout and t
 A move's `at` is for one that's recorded late. To override a mistaken move, and any that followed
 it, also send `"is_correction": true`.
 
-A clearance is a 200 whether or not the ride may open, so read `may_open`. That's true only when its
-three lists of causes are all empty:
+A clearance is a 200 whether or not the ride may open, so read `may_open`. That's true only when
+these five causes are all empty or null:
 
 - `lockouts` has those that haven't been removed.
 - `faulty_components` has each with all of its `faults`: `not_inspected`, `failed_inspection`,
@@ -69,6 +75,21 @@ three lists of causes are all empty:
   the records have a component going onto or coming off one of the ride's vehicles. They're ordered
   by vehicle, then component, then time. It happens when a fast clock is put right, and that
   vehicle's trips can't be logged until a mechanic corrects the move or the clock reaches its time.
+- `wrong_vehicle_count` has `min`, `max` and `actual` if the ride has too few or too many vehicles.
+- `wrong_parts` has a `vehicle`, a `kind`, `required` and `fitted` wherever one of the ride's
+  vehicles has too few or too many of a listed kind. They're ordered by vehicle, then as in `parts`.
+
+A clearance's `requirements` is the id of those that it went by, which are the last ones recorded,
+or null. Requirements have two limits:
+
+- **Nothing is found missing on a ride that has none.** It may open with a wheel taken off, or with
+  no vehicles, so record them for every ride.
+- **All of a ride's vehicles share one list of parts.** A lead car can't be required to have a part
+  that the others lack.
+
+`GET /vehicles/:id` gives a vehicle's `id`, `ride`, `wrong_parts` and `components`. With
+`?ride=meteor`, `wrong_parts` is what it would be on that ride, so the workshop can check a vehicle
+before sending it out. The list is empty if there's no ride to go by, or it has no requirements.
 
 Any staff may `GET /components/:id`, and `GET` any `POST` path above but the two voids, to list its
 records. A list takes `limit` and `cursor`, and returns `items` and `next`. Times are RFC 3339, and
@@ -96,7 +117,9 @@ Proved of every change, whichever route makes it, and also checked as it's saved
 
 - Nobody changes or removes a lockout but the person who placed it.
 - Each change takes the role that src/access.stet gives it. That includes changing a component's
-  intervals and taking a vehicle off its ride.
+  intervals and taking a vehicle off its ride, and recording a ride's requirements.
+- Requirements say who recorded them and when, and are never changed or removed. New ones are in
+  force at once, and nothing else changes which are in force.
 - A component's last inspection is only ever replaced by a new one that a mechanic records, or by
   none when it's voided. A new one takes effect at once, and a voided one stops counting.
 - A component's counts change only when trips are logged or voided, so never by a move. The count
@@ -116,8 +139,10 @@ Proved of the functions that the routes call:
 
 - Going by the stored records, a ride is cleared exactly when it has no lockout, no move onto or off
   its vehicles is dated in the future, and every fitted component passed its last inspection, which
-  isn't dated in the future, and is within both intervals. A refusal names every lockout, every
-  fault and every future move, and no others. The future moves are in order, and none comes twice.
+  isn't dated in the future, and is within both intervals. If it has requirements, it also needs a
+  number of vehicles within their range, each with exactly the count of every listed kind.
+- A refusal names every lockout, fault, future move and wrong count of vehicles or parts, with the
+  right numbers, and no others. The future moves are in order, and none comes twice.
 - Once a ride is cleared, and until another move is recorded, the moves give its vehicles' later
   trips to just the components that are fitted to them now.
 - Logging trips never clears a component. Voiding them clears no fault but `overdue_by_cycles`, and
@@ -139,6 +164,9 @@ Only tested, by examples, against a plain model of the spec, and under simulated
 - Signing in, that src/access.stet gives each job to the right role, and the JSON of requests and
   replies.
 - That a valid request is accepted, and saves what it asked for.
+- Which kinds match, since the proofs of the counts use the code's own test for that.
+- That `wrong_parts` is in order and has no repeats, that a clearance gives the id of the
+  requirements that it went by, and what `GET /vehicles/:id` shows.
 - That a move which is recorded late overrides no later one, unless it's sent as a correction.
 - That acknowledged writes outlast a crash, and that a retry doesn't count twice.
 - That a lockout, a failed inspection and the voiding of an inspection are accepted when the disk is
