@@ -1,5 +1,12 @@
 # Notes
 
+## Open questions
+
+- Should a component that's on a vehicle be retired, or a retired one be fitted? The ticket doesn't
+  say. A retired component has no faults, so either could put a failed wheel on an open ride, against
+  rules 2 and 5. For now both are refused (rule 13). The cost is that a retired component's past
+  can't be corrected to give it more time on a vehicle, so put its moves right before retiring it.
+
 ## Rules that must always hold
 
 1. Nobody but me can remove my lockout, not even a supervisor.
@@ -16,6 +23,9 @@
 9. A ride with requirements is never cleared with too few or too many vehicles, or while one of them
    has too few or too many of a listed kind.
 10. Only a supervisor changes what a ride requires, and every change stays on record.
+11. Only a supervisor retires a component, and who did it, when and why stay on record.
+12. Every component is in exactly one of the two lists, the retired and the rest.
+13. A retired component is never fitted, so retiring one never clears a ride.
 
 ## Other rules
 
@@ -76,6 +86,15 @@
   A vehicle's rides have no history, so only its present one is stored.
 - New intervals apply at once, so longer ones can clear an overdue component. The server's log
   records who changed them, and from what.
+- Retiring a component that's on a vehicle is refused (`still_fitted`), even if it has no faults or
+  the vehicle is on no ride. A mechanic takes it off first. A removal that's dated in the future
+  counts, and still closes its ride.
+- A move of a retired component onto a vehicle is refused (`retired`), even a late one or a
+  correction. One to no vehicle is accepted as usual, so a removal can still be dated earlier.
+- A retired component still gains the trips that it made, if they're logged late, and loses those
+  that are voided. Its inspections can still be voided, and its intervals changed.
+- A retirement is in force at once and for good, whatever the clock reads later.
+- Retirements have no quota, and stay in memory along with their components.
 - When memory or the disk is nearly full, writes get 507. A lockout, a failed inspection and the
   voiding of an inspection are still accepted, while the store's small reserve lasts. A long reason
   or note that doesn't fit is then cut to its first 200 bytes and `…`, as the reply shows. If even
