@@ -16,6 +16,7 @@ pub type Action =
   | register
   | set_intervals
   | set_requirements
+  | retire
   | move
   | inspect
   | lock_out
@@ -25,7 +26,7 @@ pub type Action =
 // Roles aren't ranks: a supervisor can't do a mechanic's or an operator's job.
 table role_for(action: Action) -> Role {
   :register or :set_intervals or :void_cycles => :supervisor
-  :set_requirements                           => :supervisor
+  :set_requirements or :retire                => :supervisor
   :move or :inspect or :lock_out              => :mechanic
   :log_cycles                                 => :operator
 }

@@ -1,4 +1,4 @@
-// Registering components, and setting their inspection intervals.
+// Registering components, setting their inspection intervals, and retiring them.
 import error
 import json { Json }
 import server/http { Created, Reply, Request, Response, SignedIn }
@@ -6,11 +6,14 @@ import server/verbs { Verbs }
 import ./access
 import ./faults { Fault, faults_of }
 import ./paging { Listing, PageQuery, listing }
-import ./state { database, Component, Intervals, LastInspection, Name, read_now, State, Tag }
+import ./state {
+  database, Component, Intervals, LastInspection, Name, read_now, Remark, Retirement, State, Tag,
+}
 
 pub fn add_routes(edit router: http.Router<Text>) {
   router.write("POST /components", register)
   router.write("PUT /components/:component_id/intervals", set_intervals)
+  router.write("POST /components/:component_id/retire", retire)
   router.read("GET /components", list)
   router.read("GET /components/:component_id", show)
 }
@@ -23,6 +26,7 @@ pub data ComponentView {
   cycles: Int,
   last_inspection: LastInspection?,
   faults: List<Fault>,
+  retired: Retirement?,
 }
 
 pub ComponentView is Json { writes_null = true }
@@ -30,8 +34,9 @@ pub ComponentView is Json { writes_null = true }
 pub fn view(state: State, id: Str, component: Component, now: Moment) -> ComponentView {
   Component { kind, intervals, cycles, last_inspection } = component
   vehicle = state.vehicle_of(id)
-  faults = faults_of(component, now)
-  ComponentView { id, kind, vehicle, intervals, cycles, last_inspection, faults }
+  retired = state.retirements.get(id)
+  faults = if retired is none { faults_of(component, now) } else { [] }
+  ComponentView { id, kind, vehicle, intervals, cycles, last_inspection, faults, retired }
 }
 
 type PriorCycles = Int where 0 <= it <= 1_000_000_000_000
@@ -69,6 +74,35 @@ fn set_intervals(
     )
     component.intervals = intervals
     state.components.put(component_id, component)
+    http.json_of(200, view(state, component_id, component, tx.now))
+  })
+}
+
+data NewRetirement is Json { reason: Remark }
+
+fn retire(
+  caller: SignedIn<Text>,
+  request: Request,
+  component_id: Str,
+  new: NewRetirement,
+) -> Response {
+  database.write(request, caller, (state, tx) => {
+    access.permit(tx, :retire)
+    component = state.component(component_id)
+    if state.retirements.has(component_id) {
+      fail error.conflict("that component has been retired", code: "already_retired")
+    }
+
+    // It would go on carrying riders, with no faults to show and no more inspections.
+    if state.vehicle_of(component_id) is not none {
+      fail error.conflict(
+        "that component is on a vehicle, so a mechanic has to take it off first",
+        code: "still_fitted",
+      )
+    }
+
+    retirement = Retirement { reason: new.reason, by: tx.user_id, at: tx.now }
+    state.retirements.insert(component_id, retirement)
     http.json_of(200, view(state, component_id, component, tx.now))
   })
 }

@@ -1,5 +1,9 @@
-import server/scenarios
-import ./park { add_component, mechanic, operator, supervisor, with_server }
+import server/scenarios { kill, move_clock, set_disk_fault, start }
+import ./park {
+  add_component, add_ride, add_vehicle, clearance, inspect, may_open, mechanic, move, move_vehicle,
+  now, operator, requirements_body, run_for_an_hour, set_requirements, supervisor, with_comet,
+  with_server,
+}
 
 with scenarios
 
@@ -29,5 +33,114 @@ test "a supervisor sets both intervals, each to at least 1" {
     expect supervisor().put(path, intervals).status() == 200
     expect since.was_logged("from 7 days or 100 cycles")
     expect operator().get("/components/wheel-1").json_at("intervals") == intervals
+  })
+}
+
+// "comet" requires one vehicle with one wheel, and has car-1. Yesterday wheel-1 made 40 trips on
+// it, failed an inspection and was replaced by wheel-2, which passed. Wheel-3 and wheel-4 are
+// unused.
+fn with_worn_wheel(scene: fn()) {
+  with_server(() => {
+    add_ride("comet")
+    _ = set_requirements("comet", requirements_body(1, 1, [("wheel", 1)]))
+    add_vehicle("car-1", "comet")
+    for n in 1..=4 { add_component("wheel-{n}") }
+    expect move("wheel-1", "car-1").status() == 201
+    _ = run_for_an_hour("car-1", 40)
+    _ = inspect("wheel-1", "failed")
+    expect move("wheel-1", none).status() == 201
+    expect move("wheel-2", "car-1").status() == 201
+    _ = inspect("wheel-2", "passed")
+    move_clock(24h)
+    scene()
+  })
+}
+
+fn shown(id: Str) -> scenarios.Reply { operator().get("/components/{id}") }
+
+test "a retired component shows who retired it, when and why, and keeps its record" {
+  with_worn_wheel(() => {
+    before = shown("wheel-1")
+    expect before.json_at("retired") == "null"
+    expect before.json_at("faults") == `["failed_inspection"]` and may_open("comet")
+
+    sent_at = now()
+    reply = park.retire("wheel-1")
+    expect reply.status() == 200
+    Retirement { reason, by, at } = json.decode_strict<Retirement>(reply.json_at("retired"))
+    expect reason == "cracked hub" and by == "sue" and sent_at <= at <= now()
+    expect reply.json_at("faults") == "[]" and reply.json_at("vehicle") == "null"
+    expect reply.int_at("cycles") == 40 and reply.text_at("last_inspection.outcome") == "failed"
+    expect reply.json_at("last_inspection") == before.json_at("last_inspection")
+    expect shown("wheel-1").body == reply.body and may_open("comet")
+
+    kill()
+    start([])
+    expect shown("wheel-1").body == reply.body and may_open("comet")
+  })
+}
+
+test "a retired component has no faults, whatever the clock reads" {
+  with_worn_wheel(() => {
+    for id in ["wheel-3", "wheel-4"] { _ = inspect(id, "passed") }
+    retired = park.retire("wheel-3")
+    move_clock(24h * 8)
+    expect park.faults("wheel-3") == "[]" and park.faults("wheel-4") == `["overdue_by_days"]`
+    move_clock(-24h * 9)
+    expect shown("wheel-3").body == retired.body
+  })
+}
+
+test "a component is retired once, and a retry gets the first reply" {
+  with_worn_wheel(() => {
+    (path, body) = ("/components/wheel-1/retire", `{"reason":"cracked hub"}`)
+    retrying = supervisor().with_header("idempotency-key", "scrap")
+    set_disk_fault(:full)
+    expect retrying.post(path, body).status() == 507
+    set_disk_fault(:ok)
+    expect shown("wheel-1").json_at("retired") == "null"
+
+    first = retrying.post(path, body)
+    move_clock(1h)
+    retry = retrying.post(path, body)
+    expect retry.status() == 200 and retry.body == first.body
+
+    again = park.retire("wheel-1", "worn")
+    expect again.status() == 409 and again.text_at("error") == "already_retired"
+    expect shown("wheel-1").body == first.body
+  })
+}
+
+test "retiring takes a supervisor, a known component and a reason" {
+  with_worn_wheel(() => {
+    path = "/components/wheel-1/retire"
+    before = shown("wheel-1")
+    for other in [mechanic(), operator()] {
+      refusal = other.post(path, `{"reason":"cracked hub"}`)
+      expect refusal.status() == 403 and refusal.text_at("error") == "wrong_role"
+    }
+
+    expect supervisor().post(path, `{}`).status() == 400
+    for bad in ["", "  ", "x".repeat(2_001)] { expect park.retire("wheel-1", bad).status() == 400 }
+    expect park.retire("wheel-9").status() == 404
+    expect shown("wheel-1").body == before.body
+  })
+}
+
+test "a fitted component can't be retired, so retiring never clears a ride" {
+  with_comet(() => {
+    _ = inspect("wheel-1", "failed")
+    move_vehicle("car-2", none)
+    for id in ["wheel-1", "wheel-2"] {
+      before = shown(id)
+      refusal = park.retire(id)
+      expect refusal.status() == 409 and refusal.text_at("error") == "still_fitted"
+      expect shown(id).body == before.body
+    }
+
+    expect clearance("comet").json_at("faulty_components.0.faults") == `["failed_inspection"]`
+    expect operator().get("/vehicles/car-1").json_at("components.0.retired") == "null"
+    expect move("wheel-1", none).status() == 201
+    expect park.retire("wheel-1").status() == 200
   })
 }

@@ -6,7 +6,7 @@ import server/request_search
 import server/scenarios { Reply, anonymous, move_clock, power_loss, reload_config, start }
 import ./park {
   add_component, add_ride, add_vehicle, clearance, correct_move, cycles, inspect, lock_out,
-  log_trips, makers_manual, may_open, mechanic, move, now, operator, other_mechanic, person,
+  log_trips, makers_manual, may_open, mechanic, move, now, operator, other_mechanic, person, retire,
   run_for_an_hour, set_requirements, staff_file, supervisor, void_as, with_comet, with_server,
 }
 
@@ -120,12 +120,15 @@ fn set_up_ride(name: Str) -> Customer {
   _ = inspect(wheel, "passed")
   _ = run_for_an_hour(car, 5)
   _ = lock_out(mechanic(), name)
+  for id in ["{name}-scrap", "{name}-spare"] { add_component(id) }
+  expect retire("{name}-scrap").status() == 200
   Customer {
     people: [supervisor(), mechanic(), other_mechanic(), operator()],
     refused: [
       (operator(), "POST PUT DELETE /* except /vehicles/:vehicle_id/cycles"),
       (supervisor(), "POST DELETE /rides/:ride_id/lockouts/*"),
-      (supervisor(), "POST /components/:component_id/*"),
+      (supervisor(), "POST /components/:component_id/* except /components/:component_id/retire"),
+      (mechanic(), "POST /components/:component_id/retire"),
       (mechanic(), "POST /vehicles/*"),
       (mechanic(), "POST /rides/:ride_id/requirements"),
     ],

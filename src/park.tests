@@ -76,6 +76,10 @@ pub fn add_component(id: Str, kind: Str = "wheel") {
   expect supervisor().post("/components", body).status() == 201
 }
 
+pub fn retire(component: Str, reason: Str = "cracked hub") -> Reply {
+  supervisor().post("/components/{component}/retire", json.object().put("reason", reason).finish())
+}
+
 pub fn move(component: Str, vehicle: Text?, at: Moment? = none) -> Reply {
   body = json.object().put("vehicle", vehicle).put("at", at).finish()
   mechanic().post("/components/{component}/moves", body)

@@ -5,7 +5,17 @@ part of state
 pub State is saved_state.Stored {
   fn rules(before: State, after: State, edit tx: Tx) {
     // A new table won't compile until it's listed here.
-    State { rides, requirements, vehicles, components, moves, inspections, trips, lockouts } = after
+    State {
+      rides,
+      requirements,
+      vehicles,
+      components,
+      retirements,
+      moves,
+      inspections,
+      trips,
+      lockouts,
+    } = after
 
     nothing_removed = rides.all_changes(before.rides, (_, _, ride) => ride is not none)
       and vehicles.all_changes(before.vehicles, (_, _, vehicle) => vehicle is not none)
@@ -61,6 +71,20 @@ pub State is saved_state.Stored {
       components_by_role,
     )
     proved require kept_intervals
+
+    retirements_stay = retirements.all_changes(before.retirements, (id, was, now) => {
+      (none, some(made)) = (was, now) else return false
+      components.has(id) and made.by == tx.user_id and made.at == tx.now and access.may(tx, :retire)
+    })
+
+    kept_retirements =
+      tx.keeps_rule("only supervisors retire a component, which stays on record", retirements_stay)
+    proved require kept_retirements
+
+    taken_off_first =
+      retirements.all_changes(before.retirements, (id, _, _) => after.vehicle_of(id) is none)
+    kept_scrap_off = tx.keeps_rule("a fitted component isn't retired", taken_off_first)
+    proved require kept_scrap_off
 
     moves_stay = moves.all_changes(before.moves, (_, was, now) => match (was, now) {
       (_, none) => false

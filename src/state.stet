@@ -89,6 +89,10 @@ pub data Component {
   last_inspection: LastInspection? = none,
 }
 
+// The record that a component was scrapped. It's kept out of the component's row, which has to stay
+// small enough to be saved when the store is nearly full.
+pub data Retirement is Json { reason: Remark, by: Text, at: Moment }
+
 // The component was on `vehicle`, or on none, from `at` until a later move took effect. A move that
 // was overridden altogether ends as it begins.
 pub data Move { vehicle: Text?, at: Moment, until: Moment? = none, by: Text, recorded_at: Moment }
@@ -166,6 +170,8 @@ pub type State {
   pub requirements: store.Table<(Text, Text), Requirements> = store.Table(),
   pub vehicles: store.Table<Text, Vehicle, store.InMemory, VehicleIndexes> = store.Table(),
   pub components: store.Table<Text, Component> = store.Table(),
+  // by component
+  pub retirements: store.Table<Text, Retirement> = store.Table(),
   // by component and id
   pub moves: store.Table<(Text, Text), Move, store.InMemory, MoveIndexes> = store.Table(),
   // by component and id

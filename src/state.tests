@@ -30,6 +30,8 @@ const one_wheel_each = Requirements {
   at: morning + 1h,
 }
 
+const scrapped = Retirement { reason: "cracked hub", by: "sue", at: morning + 1h }
+
 fn small_park() -> State {
   var state = State {}
   state.rides.insert("comet", Ride { name: "The Comet" })
@@ -38,6 +40,8 @@ fn small_park() -> State {
   intervals = Intervals { days: 7, cycles: 100 }
   state.components.insert("wheel-1", Component { kind: "wheel", intervals, cycles: 50 })
   state.components.insert("spare", Component { kind: "wheel", intervals, cycles: 50 })
+  state.components.insert("scrap", Component { kind: "wheel", intervals, cycles: 50 })
+  state.retirements.insert("scrap", scrapped)
   state.moves.insert(("wheel-1", "1"), Move {
     ..wheel_fitted,
     vehicle: "car-2",
@@ -118,6 +122,26 @@ test "only supervisors change a component's intervals, and nobody its kind" {
 
     expect not is_allowed(person, state => edit_wheel(edit state, wheel => { wheel.kind = "bar" }))
   }
+}
+
+test "only supervisors retire a component, which stays on record" {
+  for person in [olive, mia, sue] {
+    own = Retirement { ..scrapped, by: person.name }
+    expect (person == sue) == is_allowed(person, state => state.retirements.put("spare", own))
+  }
+
+  for forged in [Retirement { ..scrapped, by: "mia" }, Retirement { ..scrapped, at: morning }] {
+    expect not is_allowed(sue, state => state.retirements.put("spare", forged))
+  }
+
+  reworded = Retirement { ..scrapped, reason: "worn" }
+  expect not is_allowed(sue, state => state.retirements.put("scrap", reworded))
+  expect not is_allowed(sue, state => state.retirements.remove("scrap"))
+  expect not is_allowed(sue, state => state.retirements.put("wheel-9", scrapped))
+}
+
+test "a fitted component isn't retired" {
+  expect not is_allowed(sue, state => state.retirements.put("wheel-1", scrapped))
 }
 
 test "only supervisors record requirements, which stay on record" {
