@@ -1,8 +1,8 @@
 import server/scenarios { kill, move_clock, set_disk_fault, start }
 import ./park {
-  add_component, add_ride, add_vehicle, clearance, inspect, may_open, mechanic, move, move_vehicle,
-  now, operator, requirements_body, run_for_an_hour, set_requirements, supervisor, with_comet,
-  with_server,
+  add_component, add_ride, add_vehicle, clearance, correct_move, cycles, inspect, log_trips,
+  may_open, mechanic, move, move_vehicle, now, operator, requirements_body, run_for_an_hour,
+  set_requirements, supervisor, void_as, with_comet, with_server,
 }
 
 with scenarios
@@ -142,5 +142,70 @@ test "a fitted component can't be retired, so retiring never clears a ride" {
     expect operator().get("/vehicles/car-1").json_at("components.0.retired") == "null"
     expect move("wheel-1", none).status() == 201
     expect park.retire("wheel-1").status() == 200
+  })
+}
+
+test "a retired component keeps its history and its id, and gets no new inspection" {
+  with_worn_wheel(() => {
+    (moves, inspections) = ("/components/wheel-1/moves", "/components/wheel-1/inspections")
+    history = [moves, inspections].map(path => operator().get(path).body)
+    retired = park.retire("wheel-1")
+    for outcome in ["passed", "failed"] {
+      refusal = mechanic().post(inspections, json.object().put("outcome", outcome).finish())
+      expect refusal.status() == 409 and refusal.text_at("error") == "retired"
+    }
+
+    another = `{"id":"wheel-1","kind":"wheel","intervals":{"days":7,"cycles":100}}`
+    taken = supervisor().post("/components", another)
+    expect taken.status() == 409 and taken.text_at("error") == "id_taken"
+    expect [moves, inspections].map(path => operator().get(path).body) == history
+    expect operator().get(moves).int_at("items.size") == 2 and shown("wheel-1").body == retired.body
+  })
+}
+
+test "no move puts a retired component back on a vehicle, however it's dated" {
+  with_worn_wheel(() => {
+    _ = inspect("wheel-3", "passed")
+    for id in ["wheel-1", "wheel-3"] {
+      retired = park.retire(id)
+      earlier = now() - 1h
+      for refusal in [
+        move(id, "car-1"),
+        move(id, "car-1", earlier),
+        correct_move(id, "car-1", earlier),
+      ] {
+        expect refusal.status() == 409 and refusal.text_at("error") == "retired"
+      }
+
+      expect shown(id).body == retired.body
+    }
+  })
+}
+
+test "a retired component's removal in the future closes its ride until it's corrected" {
+  with_comet(() => {
+    move_clock(72h)
+    expect move("wheel-1", none).status() == 201
+    move_clock(-71h)
+    expect park.retire("wheel-1").status() == 200
+    expect clearance("comet").text_at("future_moves.0.component") == "wheel-1"
+    expect correct_move("wheel-1", none, now()).status() == 201 and may_open("comet")
+  })
+}
+
+test "a retired component's trips, inspections and intervals can still be put right" {
+  with_comet(() => {
+    (inspection, opening) = (inspect("wheel-1", "passed"), now())
+    typo = run_for_an_hour("car-1", 1_000)
+    expect move("wheel-1", none).status() == 201
+    retired = park.retire("wheel-1").json_at("retired")
+
+    expect void_as(supervisor(), typo).status() == 200 and cycles("wheel-1") == 0
+    expect log_trips("car-1", 100, opening, opening + 1h).status() == 201
+    expect void_as(mechanic(), inspection).status() == 200
+    expect supervisor().put("/components/wheel-1/intervals", `{"days":1,"cycles":1}`).status()
+      == 200
+    expect cycles("wheel-1") == 100 and park.faults("wheel-1") == "[]"
+    expect shown("wheel-1").json_at("retired") == retired
   })
 }

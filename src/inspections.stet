@@ -45,6 +45,7 @@ fn save(
   database.write(request, caller, (state, tx) => {
     access.permit(tx, :inspect)
     var component = state.component(component_id)
+    state.check_not_retired(component_id)
     if new.outcome is :failed { extent.allow_when_full(edit tx) }  // The ride has to close.
 
     id = tx.new_id()

@@ -43,6 +43,9 @@ fn record(caller: SignedIn<Text>, request: Request, component_id: Str, new: NewM
     if vehicle is some(vehicle_id) { _ = state.vehicle(vehicle_id) }
 
     at = past_time(new.at, tx.now)
+
+    // Even a move that's dated before the retirement would leave the component fitted now.
+    if vehicle is not none { state.check_not_retired(component_id) }
     if new.at is none and state.vehicle_of(component_id) == vehicle {
       fail error.conflict("the component is already there", code: "already_there")
     }

@@ -83,8 +83,21 @@ pub State is saved_state.Stored {
 
     taken_off_first =
       retirements.all_changes(before.retirements, (id, _, _) => after.vehicle_of(id) is none)
-    kept_scrap_off = tx.keeps_rule("a fitted component isn't retired", taken_off_first)
+    never_refitted = moves.all_changes(before.moves, (key, was, now) => {
+      (none, some(made)) = (was, now) else return true
+      made.vehicle is none or not retirements.has(key.0)
+    })
+
+    kept_scrap_off =
+      tx.keeps_rule("a retired component is never fitted", taken_off_first and never_refitted)
     proved require kept_scrap_off
+
+    never_inspected = inspections.all_changes(before.inspections, (key, was, _) => {
+      was is not none or not retirements.has(key.0)
+    })
+
+    kept_uninspected = tx.keeps_rule("a retired component gets no new inspection", never_inspected)
+    proved require kept_uninspected
 
     moves_stay = moves.all_changes(before.moves, (_, was, now) => match (was, now) {
       (_, none) => false

@@ -207,6 +207,12 @@ pub fn State.component(self, id: Str) -> Component {
   @components.get(id) else fail error.not_found("there's no such component")
 }
 
+pub fn State.check_not_retired(self, component_id: Str) {
+  if @retirements.has(component_id) {
+    fail error.conflict("that component has been retired", code: "retired")
+  }
+}
+
 pub fn State.listed_component(self, id: Str) -> Component {
   @components.get(id) else panic("components are never removed")
 }

@@ -140,8 +140,24 @@ test "only supervisors retire a component, which stays on record" {
   expect not is_allowed(sue, state => state.retirements.put("wheel-9", scrapped))
 }
 
-test "a fitted component isn't retired" {
+test "a retired component is never fitted" {
   expect not is_allowed(sue, state => state.retirements.put("wheel-1", scrapped))
+  expect not is_allowed(mia, state => state.moves.put(("scrap", "1"), wheel_refitted))
+  expect is_allowed(mia, state => state.moves.put(("spare", "1"), wheel_refitted))
+
+  removal = Move { ..wheel_refitted, vehicle: none }
+  expect is_allowed(mia, state => state.moves.put(("scrap", "1"), removal))
+}
+
+test "a retired component gets no new inspection" {
+  made = Inspection { ..wheel_failed, at: morning + 1h }
+  last = LastInspection { id: "1", outcome: made.outcome, at: made.at }
+  for id in ["spare", "scrap"] {
+    expect (id == "spare") == is_allowed(mia, state => {
+      state.inspections.put((id, "1"), made)
+      expect state.components.update(id, component => { component.last_inspection = last })
+    })
+  }
 }
 
 test "only supervisors record requirements, which stay on record" {
