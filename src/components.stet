@@ -1,6 +1,7 @@
 // Registering components, setting their inspection intervals, and retiring them.
 import error
 import json { Json }
+import system
 import server/http { Created, Reply, Request, Response, SignedIn }
 import server/verbs { Verbs }
 import ./access
@@ -107,11 +108,40 @@ fn retire(
   })
 }
 
-fn list(_: SignedIn<Text>, request: Request, query: PageQuery) -> Listing<ComponentView> {
+data ListFilter is http.Query { retired: Bool = false }
+
+fn list(
+  _: SignedIn<Text>,
+  request: Request,
+  query: PageQuery,
+  filter: ListFilter,
+) -> Listing<ComponentView> {
   read_now(request, (state, now) => {
-    components = state.components.all()
-    listing(components.page(query.cursor, query.limit, (id, row) => view(state, id, row, now)))
+    if filter.retired { retired_page(state, query, now) } else { unretired_page(state, query, now) }
   })
+}
+
+// Only a list's last page may be short. The limits on its size and its texts keep one to a few MB.
+const max_page_bytes = system.no_limit
+
+fn unretired_page(state: State, query: PageQuery, now: Moment) -> Listing<ComponentView> {
+  page = state.components.all().page(
+    query.cursor,
+    query.limit,
+    (id, row) => if state.retirements.has(id) { none } else { view(state, id, row, now) },
+    max_page_bytes,
+  )
+  listing(page)
+}
+
+fn retired_page(state: State, query: PageQuery, now: Moment) -> Listing<ComponentView> {
+  page = state.retirements.all().page(
+    query.cursor,
+    query.limit,
+    (id, _) => view(state, id, state.listed_component(id), now),
+    max_page_bytes,
+  )
+  listing(page)
 }
 
 fn show(_: SignedIn<Text>, request: Request, component_id: Str) -> ComponentView {

@@ -58,6 +58,18 @@ fn with_worn_wheel(scene: fn()) {
 
 fn shown(id: Str) -> scenarios.Reply { operator().get("/components/{id}") }
 
+data Listed is Json { id: Text }
+
+// Each page of the list, as its ids with spaces between them.
+fn pages(query: Str) -> List<Text> {
+  var found = List<Text>(), cursor = ""
+  loop {
+    page = json.decode<Listing<Listed>>(operator().get("/components?cursor={cursor}&{query}").body)
+    found.push(page.items.map(item => item.id).join(" "))
+    cursor = page.next else return found
+  }
+}
+
 test "a retired component shows who retired it, when and why, and keeps its record" {
   with_worn_wheel(() => {
     before = shown("wheel-1")
@@ -123,7 +135,7 @@ test "retiring takes a supervisor, a known component and a reason" {
     expect supervisor().post(path, `{}`).status() == 400
     for bad in ["", "  ", "x".repeat(2_001)] { expect park.retire("wheel-1", bad).status() == 400 }
     expect park.retire("wheel-9").status() == 404
-    expect shown("wheel-1").body == before.body
+    expect shown("wheel-1").body == before.body and pages("retired=true") == [""]
   })
 }
 
@@ -207,5 +219,41 @@ test "a retired component's trips, inspections and intervals can still be put ri
       == 200
     expect cycles("wheel-1") == 100 and park.faults("wheel-1") == "[]"
     expect shown("wheel-1").json_at("retired") == retired
+  })
+}
+
+test "retired components are listed apart from the rest, in full pages" {
+  with_worn_wheel(() => {
+    for id in ["wheel-3", "wheel-1"] { expect park.retire(id).status() == 200 }
+    for query in ["", "retired=false"] { expect pages(query) == ["wheel-2 wheel-4"] }
+    expect pages("retired=true") == ["wheel-1 wheel-3"]
+    expect pages("limit=1") == ["wheel-2", "wheel-4"]
+    expect pages("limit=1&retired=true") == ["wheel-1", "wheel-3"]
+    for bad in ["", "maybe"] {
+      expect operator().get("/components?retired={bad}").status() == 400
+    }
+  })
+}
+
+test "whichever are retired, each component is in just one list, and only a last page is short" {
+  with_server(() => {
+    var retired = List<Text>(), rest = List<Text>()
+    for id in ["a", "b", "c", "d"] {
+      add_component(id)
+      if each(false, true) { retired.push(id) } else { rest.push(id) }
+    }
+
+    for id in retired { expect park.retire(id).status() == 200 }
+    for limit in 1..=4 {
+      for (is_retired, ids) in [(true, retired), (false, rest)] {
+        expected: List<Text> = if ids.is_empty() {
+          [""]
+        } else {
+          ids.chunks(limit).map(page => page.join(" "))
+        }
+
+        expect pages("retired={is_retired}&limit={limit}") == expected
+      }
+    }
   })
 }
