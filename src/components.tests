@@ -1,4 +1,5 @@
-import server/scenarios { kill, move_clock, set_disk_fault, start }
+import tasks
+import server/scenarios { kill, move_clock, power_loss, set_disk_fault, start }
 import ./park {
   add_component, add_ride, add_vehicle, clearance, correct_move, cycles, inspect, log_trips,
   may_open, mechanic, move, move_vehicle, now, operator, requirements_body, run_for_an_hour,
@@ -255,5 +256,39 @@ test "whichever are retired, each component is in just one list, and only a last
         expect pages("retired={is_retired}&limit={limit}") == expected
       }
     }
+  })
+}
+
+test "of a fitting and two retirements at once, just one is accepted" {
+  with_worn_wheel(() => {
+    statuses = simulate(only: [], () => tasks.map_index(3, i => {
+      if i == 2 { return move("wheel-3", "car-1").status() }
+      park.retire("wheel-3", "reason {i}").status()
+    }))
+
+    wheel = shown("wheel-3")
+    if statuses.find(200) is some(first) {
+      expect statuses.sorted() == [200, 409, 409] and wheel.json_at("vehicle") == "null"
+      expect wheel.text_at("retired.reason") == "reason {first}"
+    } else {
+      expect statuses == [409, 409, 201] and wheel.json_at("retired") == "null"
+    }
+  })
+}
+
+test "whatever fails, an acknowledged retirement is kept, and a retry gets its reply" {
+  set_time_limit(5m)
+  with_server(() => {
+    add_component("wheel-1")
+    (path, body) = ("/components/wheel-1/retire", `{"reason":"cracked hub"}`)
+    retrying = supervisor().with_header("idempotency-key", "scrap")
+    reply = simulate(() => retrying.post(path, body))
+    if reply.end is :status(200) { expect shown("wheel-1").body == reply.body }
+
+    retry = retrying.post(path, body)
+    power_loss()
+    start([])
+    expect retry.status() == 200 and shown("wheel-1").body == retry.body
+    expect pages("retired=true") == ["wheel-1"] and pages("retired=false") == [""]
   })
 }

@@ -4,7 +4,7 @@ import json { Json }
 import server/scenarios { kill, move_clock, start }
 import ./park {
   add_ride, clearance, correct_move, inspect, lock_out, log_trips, mechanic, move, now, operator,
-  person, requirements_body, set_requirements, supervisor, void_as, with_comet,
+  person, requirements_body, retire, set_requirements, supervisor, void_as, with_comet,
 }
 
 type Number = Int where 1 <= it <= 2  // of a wheel or a car
@@ -29,6 +29,7 @@ type Step =
   | void_trips(Pick)
   | inspect_wheel(wheel: Number, has_passed: Bool)
   | void_inspection(Pick)
+  | retire_wheel(Number)
   | lock(by_mia: Bool, ride: RideName)
   | unlock(Staff, Pick)
   | crash
@@ -63,6 +64,7 @@ type Model {
   inspections: List<Inspected> = [],
   lockouts: List<Locked> = [],
   needs: List<Needed> = [],
+  retired_wheels: List<Int> = [],
 }
 
 fn Model.car_of(self, wheel: Int, hour: Int) -> Number? {
@@ -124,6 +126,7 @@ fn Model.cycles_since(self, wheel: Int) -> Int {
 }
 
 fn Model.faults(self, wheel: Int) -> List<Text> {
+  if @retired_wheels.has(wheel) { return [] }
   (last, limits) = (@inspections[@last_inspection(wheel)], @limits_of_wheel[wheel])
   if last.is_void { return ["not_inspected"] }
 
@@ -198,7 +201,9 @@ fn Model.take_step(edit self, step: Step, zero: Moment) {
         entry.to > hour and (entry.car == car or @was_on_since(wheel, entry.car, hour))
       })
 
-      if not is_correction and @has_moved_since(wheel, hour) {
+      if car is not none and @retired_wheels.has(wheel) {
+        expect reply.text_at("error") == "retired"
+      } else if not is_correction and @has_moved_since(wheel, hour) {
         expect reply.text_at("error") == "moved_since"
       } else if is_too_late {
         expect reply.text_at("error") == "trips_logged_since"
@@ -233,6 +238,11 @@ fn Model.take_step(edit self, step: Step, zero: Moment) {
       expect void_as(supervisor(), @trips[pick].path).status() == 200
       _ = @trips.remove(pick)
     }
+    :inspect_wheel(wheel, has_passed) if @retired_wheels.has(wheel) => {
+      body = json.object().put("outcome", if has_passed { "passed" } else { "failed" }).finish()
+      reply = mechanic().post("/components/wheel-{wheel}/inspections", body)
+      expect reply.text_at("error") == "retired"
+    }
     :inspect_wheel(wheel, has_passed) => {
       path = inspect("wheel-{wheel}", if has_passed { "passed" } else { "failed" })
       @inspections.push(Inspected { path, wheel, has_passed, hour: @hour })
@@ -242,6 +252,17 @@ fn Model.take_step(edit self, step: Step, zero: Moment) {
       expect void_as(mechanic(), inspection.path).status()
         == if inspection.is_void { 409 } else { 200 }
       inspection.is_void = true
+    }
+    :retire_wheel(wheel) => {
+      reply = retire("wheel-{wheel}")
+      if @retired_wheels.has(wheel) {
+        expect reply.text_at("error") == "already_retired"
+      } else if @place_of(wheel) is not none {
+        expect reply.text_at("error") == "still_fitted"
+      } else {
+        expect reply.status() == 200
+        @retired_wheels.push(wheel)
+      }
     }
     :lock(by_mia, ride) => {
       by = if by_mia { Staff.mia } else { Staff.max }

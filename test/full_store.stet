@@ -33,6 +33,13 @@ fn main() {
   post(client("sue"), "/vehicles", json.object().put("id", "car").put("ride", "comet"))
   passes = ["a0", "a1", "b0", "b1"].map(id => add_wheel(id))
   wordy_pass = add_wheel("c", "Checked the bearing. ".repeat(60))
+  scrap_pass = add_wheel("scrap")
+  _ = add_wheel("spare")
+  for id in ["scrap", "spare"] {
+    _ = client("mia").post_json<Saved>("/components/{id}/moves", `{"vehicle":null}`)
+  }
+
+  post(client("sue"), "/components/scrap/retire", json.object().put("reason", "🔧".repeat(2_000)))
   _ = exec.stop(server, :term, 10s)
 
   server = start_nearly_full()
@@ -51,6 +58,15 @@ fn main() {
   if client("sue").send("/rides/comet/requirements", requirements).status() != 507 {
     panic("requirements used up the reserve")
   }
+
+  retirement = web.Request { method: "POST", body: :json(`{"reason":"worn"}`) }
+  if client("sue").send("/components/spare/retire", retirement).status() != 507 {
+    panic("a retirement used up the reserve")
+  }
+
+  // A retirement's long reason doesn't count against a later change to its component.
+  mistake = json.object().put("reason", "wrong wheel")
+  _ = send("/components/scrap/inspections/{scrap_pass}/void", "void-scrap", mistake)
 
   // A short text is kept whole, and the longest is cut short.
   for n, (text, kept) in [("brakes", "brakes"), ("🔧".repeat(2_000), "🔧".repeat(50) + "…")] {
