@@ -1,12 +1,12 @@
 // Registering components, setting their inspection intervals, and retiring them.
 import error
 import json { Json }
-import system
 import server/http { Created, Reply, Request, Response, SignedIn }
+import server/store
 import server/verbs { Verbs }
 import ./access
 import ./faults { Fault, faults_of }
-import ./paging { Listing, PageQuery, listing }
+import ./paging { Listing, PageQuery }
 import ./state {
   database, Component, Intervals, LastInspection, Name, read_now, Remark, Retirement, State, Tag,
 }
@@ -117,31 +117,24 @@ fn list(
   filter: ListFilter,
 ) -> Listing<ComponentView> {
   read_now(request, (state, now) => {
-    if filter.retired { retired_page(state, query, now) } else { unretired_page(state, query, now) }
+    page = page_of_ids(state, query, filter.retired)
+    items = page.items.map(id => view(state, id, state.listed_component(id), now))
+    Listing { items, next: page.next }
   })
 }
 
-// Only a list's last page may be short. The limits on its size and its texts keep one to a few MB.
-const max_page_bytes = system.no_limit
+// The store ends a page early if its items are large, so whole components could make a short one.
+fn page_of_ids(state: State, query: PageQuery, is_retired: Bool) -> store.Page<Text> {
+  claim every id in result.items { (state.retirements.row(id) is not none) == is_retired }
 
-fn unretired_page(state: State, query: PageQuery, now: Moment) -> Listing<ComponentView> {
-  page = state.components.all().page(
-    query.cursor,
-    query.limit,
-    (id, row) => if state.retirements.has(id) { none } else { view(state, id, row, now) },
-    max_page_bytes,
-  )
-  listing(page)
-}
+  PageQuery { cursor, limit } = query
+  if is_retired {
+    return state.retirements.all().page(cursor, limit, (id, _) => id)
+  }
 
-fn retired_page(state: State, query: PageQuery, now: Moment) -> Listing<ComponentView> {
-  page = state.retirements.all().page(
-    query.cursor,
-    query.limit,
-    (id, _) => view(state, id, state.listed_component(id), now),
-    max_page_bytes,
-  )
-  listing(page)
+  state.components.all().page(cursor, limit, (id, _) => {
+    if state.retirements.has(id) { none } else { id }
+  })
 }
 
 fn show(_: SignedIn<Text>, request: Request, component_id: Str) -> ComponentView {
