@@ -53,6 +53,7 @@ as $OLIVE /rides/comet/clearance    # "may_open":false, naming the lockout and t
 | `POST /vehicles` | supervisor | `id`, `ride` |
 | `POST /components` | supervisor | `id`, `kind`, `intervals`, optional `cycles` already made |
 | `PUT /components/:id/intervals` | supervisor | `days`, `cycles` |
+| `POST /components/:id/retire` | supervisor | `reason` |
 | `PUT /vehicles/:id/ride` | mechanic | `ride`, or null for none |
 | `POST /components/:id/moves` | mechanic | `vehicle`, or null for none, and optional `at` and `is_correction` |
 | `POST /components/:id/inspections` | mechanic | `outcome` (`passed` or `failed`), optional `note` |
@@ -91,10 +92,19 @@ or null. Requirements have two limits:
 `?ride=meteor`, `wrong_parts` is what it would be on that ride, so the workshop can check a vehicle
 before sending it out. The list is empty if there's no ride to go by, or it has no requirements.
 
-Any staff may `GET /components/:id`, and `GET` any `POST` path above but the two voids, to list its
-records. A list takes `limit` and `cursor`, and returns `items` and `next`. Times are RFC 3339, and
-an optional one defaults to now. Send an `Idempotency-Key` header to make a write safe to retry for
-a day. `GET /healthz` needs no token.
+Retire a scrapped component once a mechanic has taken it off its vehicle. Until then, that gets 409
+`still_fitted`. **Retiring can't be undone,** and doing it again gets 409 `already_retired`.
+
+- A component's `retired` is null, or has the `reason`, `by` and `at`.
+- A retired component has no `faults`. Inspecting it, or moving it onto a vehicle, gets 409
+  `retired`. It keeps its id, its cycles and its history.
+- `GET /components` leaves the retired ones out, as does `?retired=false`. With `?retired=true`, it
+  lists only those.
+
+Any staff may `GET /components/:id`, and `GET` any `POST` path above but `retire` and the two voids,
+to list its records. A list takes `limit` and `cursor`, and returns `items` and `next`. Times are
+RFC 3339, and an optional one defaults to now. Send an `Idempotency-Key` header to make a write safe
+to retry for a day. `GET /healthz` needs no token.
 
 ## When the records are wrong or behind
 
@@ -117,9 +127,13 @@ Proved of every change, whichever route makes it, and also checked as it's saved
 
 - Nobody changes or removes a lockout but the person who placed it.
 - Each change takes the role that src/access.stet gives it. That includes changing a component's
-  intervals and taking a vehicle off its ride, and recording a ride's requirements.
+  intervals and taking a vehicle off its ride, recording a ride's requirements, and retiring a
+  component.
 - Requirements say who recorded them and when, and are never changed or removed. New ones are in
   force at once, and nothing else changes which are in force.
+- A retirement says who made it and when, and is never changed or removed.
+- No component is retired while its record shows it on a vehicle. Once it's retired, it gets no new
+  move onto one, and no new inspection.
 - A component's last inspection is only ever replaced by a new one that a mechanic records, or by
   none when it's voided. A new one takes effect at once, and a voided one stops counting.
 - A component's counts change only when trips are logged or voided, so never by a move. The count
@@ -151,6 +165,7 @@ Proved of the functions that the routes call:
   and nothing for another component.
 - The vehicles whose trips can refuse a move are just the one that it names and those that the
   component was on since its time. Only those vehicles' later trips could change hands.
+- The ids on a page of retired components are all retired, and on a page of the rest, none is.
 
 Checked as each change is saved, but not proved, since it reads an index on disk:
 
@@ -167,6 +182,8 @@ Only tested, by examples, against a plain model of the spec, and under simulated
 - Which kinds match, since the proofs of the counts use the code's own test for that.
 - That `wrong_parts` is in order and has no repeats, that a clearance gives the id of the
   requirements that it went by, and what `GET /vehicles/:id` shows.
+- That the two lists of components leave none out, go by id and have no short page but the last, and
+  that a retired component shows no faults.
 - That a move which is recorded late overrides no later one, unless it's sent as a correction.
 - That acknowledged writes outlast a crash, and that a retry doesn't count twice.
 - That a lockout, a failed inspection and the voiding of an inspection are accepted when the disk is
