@@ -121,7 +121,8 @@ up.
 
 ## What's proved, and what's only tested
 
-The proofs trust the server library and its store.
+The proofs trust the server library and its store. An *entry* is one logged count of a vehicle's
+trips, with the times that they ran from and to.
 
 Proved of every change, whichever route makes it, and also checked as it's saved (src/rules.stet):
 
@@ -132,8 +133,8 @@ Proved of every change, whichever route makes it, and also checked as it's saved
 - Requirements say who recorded them and when, and are never changed or removed. New ones are in
   force at once, and nothing else changes which are in force.
 - A retirement says who made it and when, and is never changed or removed.
-- No component is retired while its record shows it on a vehicle. Once it's retired, it gets no new
-  move onto one, and no new inspection.
+- No component is retired while it's found to be on a vehicle. Finding its vehicle is only tested.
+- A retired component gets no new move onto a vehicle, and no new inspection.
 - A component's last inspection is only ever replaced by a new one that a mechanic records, or by
   none when it's voided. A new one takes effect at once, and a voided one stops counting.
 - A component's counts change only when trips are logged or voided, so never by a move. The count
@@ -142,11 +143,11 @@ Proved of every change, whichever route makes it, and also checked as it's saved
   throughout, and to no other. They count toward the next inspection too, unless they had ended by
   the last one and the clock isn't behind it.
 - Voiding an entry subtracts its trips once from those components, and from no other. They come off
-  the count since an inspection on the same terms, and only if the entry's id is the later one. The
-  library gives out ids in order.
+  the count since the last inspection only if they were added to it. That trusts the library to give
+  out ids in order.
 - No entry is logged that spans a move on its vehicle, or while such a move is dated in the future.
-- A move's end changes only when a new move of that component takes over, and only to that time, or
-  to its own start if that's later. An end never moves later.
+- A component's recorded stay in one place is never made longer. Only a new move of that component
+  cuts it short, at that move's time. A stay that hadn't begun by then is cut to nothing.
 - No equipment, lockout, move, inspection or entry of trips is deleted.
 
 Proved of the functions that the routes call:
@@ -155,33 +156,34 @@ Proved of the functions that the routes call:
   its vehicles is dated in the future, and every fitted component passed its last inspection, which
   isn't dated in the future, and is within both intervals. If it has requirements, it also needs a
   number of vehicles within their range, each with exactly the count of every listed kind.
-- A refusal names every lockout, fault, future move and wrong count of vehicles or parts, with the
-  right numbers, and no others. The future moves are in order, and none comes twice.
-- Once a ride is cleared, and until another move is recorded, the moves give its vehicles' later
-  trips to just the components that are fitted to them now.
+- A refusal names every lockout, fault, future move and wrong count of vehicles or parts, and no
+  others. Each wrong count has the right numbers. The future moves are in order, and none comes
+  twice.
+- Until another move is recorded, the trips that a cleared ride's vehicles go on to make count for
+  just the components that were fitted when it was cleared.
 - Logging trips never clears a component. Voiding them clears no fault but `overdue_by_cycles`, and
   voiding a newly logged entry puts its components back exactly as they were.
 - A move puts its component in the new place from its time on. It changes nothing before that time,
-  and nothing for another component.
-- The vehicles whose trips can refuse a move are just the one that it names and those that the
-  component was on since its time. Only those vehicles' later trips could change hands.
-- The ids on a page of retired components are all retired, and on a page of the rest, none is.
+  even as a correction, and nothing for another component.
+- A move could change which components made a vehicle's trips only if it names that vehicle, or the
+  component has been on it since the move's time. Just those are picked for the check below.
+- A page of retired components has only retired ones, and a page of the rest has none.
 
 Checked as each change is saved, but not proved, since it reads an index on disk:
 
-- No move reaches back into trips that have been counted. This is what keeps a component's counts in
-  step with the moves as they finally stand. The check and the route look for those trips in the
-  same way, so finding them is only tested, as is that the counts equal the sum of all its entries.
-  The tests try moves a millisecond into an entry, and entries from a millisecond to centuries long.
+- No move reaches back into trips that have been counted. Finding those trips is only tested, with
+  moves a millisecond into an entry, and entries from a millisecond to centuries long.
 
 Only tested, by examples, against a plain model of the spec, and under simulated crashes and races:
 
 - Signing in, that src/access.stet gives each job to the right role, and the JSON of requests and
   replies.
 - That a valid request is accepted, and saves what it asked for.
-- Which kinds match, since the proofs of the counts use the code's own test for that.
-- That `wrong_parts` is in order and has no repeats, that a clearance gives the id of the
-  requirements that it went by, and what `GET /vehicles/:id` shows.
+- That a component's counts add up to all of its entries, after any late moves and corrections.
+- Which kinds match when a vehicle's parts are counted.
+- The rest of a clearance: whose each lockout is, each faulty component's vehicle and kind,
+  `components_checked`, `requirements`, and that `wrong_parts` is in order with no repeats.
+- What `GET /vehicles/:id` and `GET /components/:id` show.
 - That the two lists of components leave none out, go by id and have no short page but the last, and
   that a retired component shows no faults.
 - That a move which is recorded late overrides no later one, unless it's sent as a correction.
