@@ -1,6 +1,7 @@
 import server/scenarios { reload_config }
 import ./park {
-  add_ride, lock_out, mechanic, operator, other_mechanic, staff_file, supervisor, with_server,
+  add_ride, clearance, is_conflict, lock_out, may_open, mechanic, move_vehicle_as, operator,
+  other_mechanic, staff_file, supervisor, with_server, with_three_rides,
 }
 
 with scenarios
@@ -39,5 +40,43 @@ test "a mechanic who is promoted can still remove their own lockout" {
     reload_config([("staff.txt", staff_file.replace("mia 2", "mia 3"))])
     expect mechanic().post("/rides/comet/lockouts", `{"reason":"brakes"}`).status() == 403
     expect mechanic().delete(lockout).status() == 204
+  })
+}
+
+fn ride_of_car_2() -> Text { operator().get("/vehicles/car-2").text_at("ride") }
+
+test "no vehicle leaves a ride that someone else has locked out, though one may join it" {
+  with_three_rides(() => {
+    lockout = lock_out(mechanic(), "comet")
+    expect is_conflict(move_vehicle_as(other_mechanic(), "car-2", "meteor"), "locked_out")
+    expect is_conflict(move_vehicle_as(other_mechanic(), "car-2", none), "locked_out")
+    expect move_vehicle_as(other_mechanic(), "car-2", "moon").status() == 404
+    expect ride_of_car_2() == "comet"
+
+    for car in ["car-2", "car-3"] {
+      expect move_vehicle_as(other_mechanic(), car, "comet").status() == 200
+    }
+
+    expect other_mechanic().post("/components/wheel-2/moves", `{"vehicle":null}`).status() == 201
+    expect mechanic().delete(lockout).status() == 204
+    expect move_vehicle_as(other_mechanic(), "car-2", "meteor").status() == 200
+  })
+}
+
+test "a mechanic's own lockout doesn't stop them moving a vehicle, and stays with its ride" {
+  with_three_rides(() => {
+    _ = lock_out(mechanic(), "comet")
+    maxs = lock_out(other_mechanic(), "comet")
+    for by in [mechanic(), other_mechanic()] {
+      expect is_conflict(move_vehicle_as(by, "car-2", "meteor"), "locked_out")
+    }
+
+    refusal = move_vehicle_as(operator(), "car-2", "meteor")
+    expect refusal.status() == 403 and refusal.text_at("error") == "wrong_role"
+
+    expect other_mechanic().delete(maxs).status() == 204
+    expect move_vehicle_as(mechanic(), "car-2", "meteor").status() == 200
+    expect not may_open("comet") and clearance("comet").text_at("lockouts.0.mechanic") == "mia"
+    expect may_open("meteor")
   })
 }

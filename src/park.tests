@@ -35,6 +35,10 @@ pub fn march(day: Int, time_of_day: Str) -> Moment {
 
 pub fn set_clock(to: Moment) { move_clock(to - now()) }
 
+pub fn is_conflict(reply: Reply, code: Str) -> Bool {
+  reply.status() == 409 and reply.text_at("error") == code
+}
+
 pub fn add_ride(id: Str) {
   body = json.object().put("id", id).put("name", "The {id}").finish()
   expect supervisor().post("/rides", body).status() == 201
@@ -64,9 +68,12 @@ pub fn add_vehicle(id: Str, ride: Str) {
   expect supervisor().post("/vehicles", body).status() == 201
 }
 
+pub fn move_vehicle_as(by: TestClient, id: Str, ride: Text?) -> Reply {
+  by.put("/vehicles/{id}/ride", json.object().put("ride", ride).finish())
+}
+
 pub fn move_vehicle(id: Str, ride: Text?) {
-  body = json.object().put("ride", ride).finish()
-  expect mechanic().put("/vehicles/{id}/ride", body).status() == 200
+  expect move_vehicle_as(mechanic(), id, ride).status() == 200
 }
 
 // It's due for inspection every 7 days or 100 cycles.
