@@ -1,3 +1,4 @@
+import tasks
 import server/scenarios { reload_config }
 import ./park {
   add_ride, clearance, is_conflict, lock_out, may_open, mechanic, move_vehicle_as, operator,
@@ -78,5 +79,23 @@ test "a mechanic's own lockout doesn't stop them moving a vehicle, and stays wit
     expect move_vehicle_as(mechanic(), "car-2", "meteor").status() == 200
     expect not may_open("comet") and clearance("comet").text_at("lockouts.0.mechanic") == "mia"
     expect may_open("meteor")
+  })
+}
+
+test "a vehicle that's seen on a ride once it's locked out stays there, whatever was under way" {
+  with_three_rides(() => {
+    (seen_on, reply) = simulate(
+      only: [],
+      () => tasks.all(
+        () => {
+          _ = lock_out(mechanic(), "comet")
+          ride_of_car_2()
+        },
+        () => move_vehicle_as(other_mechanic(), "car-2", "meteor"),
+      ),
+    )
+
+    expect ride_of_car_2() == seen_on
+    expect reply.status() == if seen_on == "comet" { 409 } else { 200 }
   })
 }

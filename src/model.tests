@@ -3,8 +3,9 @@
 import json { Json }
 import server/scenarios { kill, move_clock, start }
 import ./park {
-  add_ride, clearance, correct_move, inspect, lock_out, log_trips, mechanic, move, now, operator,
-  person, requirements_body, retire, set_requirements, supervisor, void_as, with_comet,
+  add_ride, clearance, correct_move, inspect, lock_out, log_trips, mechanic, move, move_vehicle_as,
+  now, operator, person, requirements_body, retire, set_requirements, supervisor, void_as,
+  with_comet,
 }
 
 type Number = Int where 1 <= it <= 2  // of a wheel or a car
@@ -24,7 +25,7 @@ type Step =
   | set_intervals(wheel: Number, is_weekly: Bool, cycles: Count)
   | set_needs(ride: RideName, cars: (Count, Count), parts: PartsList, wheels: Number)
   | move_wheel(wheel: Number, car: Number?, ago: Hours, is_correction: Bool)
-  | move_car(car: Number, ride: RideName?)
+  | move_car(by_mia: Bool, car: Number, ride: RideName?)
   | log(car: Number, count: Count, ended_ago: Hours, extra_length: Hours)
   | void_trips(Pick)
   | inspect_wheel(wheel: Number, has_passed: Bool)
@@ -57,7 +58,7 @@ data Needed { id: Text, ride: RideName, min: Int, max: Int, parts: List<(Text, I
 
 type Model {
   hour: Int = 0,
-  ride_of_car: Map<Int, RideName?> = Map(),
+  ride_of_car: Map<Int, RideName?> = Map.of_pairs([(1, :comet), (2, :comet)]),
   limits_of_wheel: Map<Int, Limits> = Map.of_pairs([(1, Limits {}), (2, Limits {})]),
   moves: List<Moved> = [],
   trips: List<Logged> = [],
@@ -212,10 +213,16 @@ fn Model.take_step(edit self, step: Step, zero: Moment) {
         @moves.push(Moved { wheel, car, hour })
       }
     }
-    :move_car(car, ride) => {
-      name = ride.map(each => json.quote(each.name)) else "null"
-      expect mechanic().put("/vehicles/car-{car}/ride", "\{\"ride\":{name}}").status() == 200
-      @ride_of_car[car] = ride
+    :move_car(by_mia, car, ride) => {
+      by = if by_mia { Staff.mia } else { Staff.max }
+      reply = move_vehicle_as(person(by.name), "car-{car}", ride.map(each => copy each.name))
+      was_on = @ride_of_car[car]
+      if ride != was_on and @lockouts.any(held => held.ride == was_on and held.by != by) {
+        expect reply.text_at("error") == "locked_out"
+      } else {
+        expect reply.status() == 200
+        @ride_of_car[car] = ride
+      }
     }
     :log(car, fifties, ended_ago, extra_length) => {
       @pass_hours(1)
@@ -365,7 +372,6 @@ test "the server agrees with a plain model" (steps: Steps) with scenarios {
     zero = now()
     var model = Model {}
     for n in 1..=2 {
-      model.take_step(:move_car(n, :comet), zero)
       model.take_step(:move_wheel(n, n, 3, true), zero)
       model.take_step(:inspect_wheel(n, true), zero)
     }

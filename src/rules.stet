@@ -252,6 +252,15 @@ pub State is saved_state.Stored {
     kept_lockouts =
       tx.keeps_rule("a lockout is placed and removed only by its own mechanic", only_own_lockouts)
     proved require kept_lockouts
+
+    vehicles_stay = vehicles.all_changes(before.vehicles, (_, was, now) => {
+      ride_id = was?.ride else return true
+      now?.ride == ride_id or not before.is_locked_out_by_another(ride_id, tx.user_id)
+    })
+
+    kept_vehicles =
+      tx.keeps_rule("no vehicle leaves a ride that someone else has locked out", vehicles_stay)
+    proved require kept_vehicles
   }
 }
 

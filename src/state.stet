@@ -250,6 +250,19 @@ pub fn State.vehicle_of(self, component_id: Str) -> Text? {
   move.vehicle
 }
 
+pub fn State.is_locked_out_by_another(self, ride_id: Str, person: Str) -> Bool {
+  claim result == any id: Text {
+    @lockouts.row((ride_id, id)) is some(held)
+      and held.removed_at is none
+      and held.mechanic != person
+  }
+
+  @lockouts
+    .all_with_key(it => it.standing_on, ride_id)
+    .values()
+    .any(held => held.mechanic != person)
+}
+
 // Whether any of the vehicle's entries that still count ended after `moment`.
 pub fn State.has_trips_since(self, vehicle_id: Str, moment: Moment) -> Bool {
   @trips.all_by(it => it.ended).under(vehicle_id).after((vehicle_id, moment)).limit(1).count() > 0

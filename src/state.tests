@@ -213,6 +213,12 @@ test "a lockout is placed and removed only by its own mechanic" {
   }
 }
 
+test "no vehicle leaves a ride that someone else has locked out" {
+  elsewhere = Vehicle { ride: each<Text?>(none, "meteor") }
+  expect is_allowed(mia, state => state.vehicles.put("car-1", elsewhere))
+  expect not is_allowed(max_the_mechanic, state => state.vehicles.put("car-1", elsewhere))
+}
+
 const wheel_refitted = Move {
   vehicle: "car-2",
   at: morning + 1h,
