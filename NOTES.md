@@ -26,6 +26,7 @@
 11. Only a supervisor retires a component, and who did it, when and why stay on record.
 12. Every component is in exactly one of the two lists, the retired and the rest.
 13. A retired component is never fitted, so retiring one never clears a ride.
+14. Nobody takes a vehicle off a ride that someone else has locked out.
 
 ## Other rules
 

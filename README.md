@@ -66,6 +66,10 @@ as $OLIVE /rides/comet/clearance    # "may_open":false, naming the lockout and t
 A move's `at` is for one that's recorded late. To override a mistaken move, and any that followed
 it, also send `"is_correction": true`.
 
+Taking a vehicle off a ride, to another or to none, gets 409 `locked_out` while anyone else has a
+lockout on that ride. Your own lockout doesn't stop it, and stays with the ride. Vehicles may still
+join a locked-out ride, and components may still move. **A vehicle on no ride can't be locked out.**
+
 A clearance is a 200 whether or not the ride may open, so read `may_open`. That's true only when
 these five causes are all empty or null:
 
@@ -127,6 +131,7 @@ trips, with the times that they ran from and to.
 Proved of every change, whichever route makes it, and also checked as it's saved (src/rules.stet):
 
 - Nobody changes or removes a lockout but the person who placed it.
+- Nobody takes a vehicle off a ride that someone else has locked out.
 - Each change takes the role that src/access.stet gives it. That includes changing a component's
   intervals and taking a vehicle off its ride, recording a ride's requirements, and retiring a
   component.

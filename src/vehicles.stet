@@ -41,8 +41,13 @@ fn move(caller: SignedIn<Text>, request: Request, vehicle_id: Str, to: Destinati
   database.write(request, caller, (state, tx) => {
     access.permit(tx, :move)
     ride = error.check_field("ride", to.ride, "is needed, and is null for no ride")
-    _ = state.vehicle(vehicle_id)
+    was_on = state.vehicle(vehicle_id).ride
     if ride is some(id) { _ = state.ride(id) }
+
+    // A lockout stays with its ride, so it would no longer protect whoever is under the vehicle.
+    if was_on is some(id) and ride != id and state.is_locked_out_by_another(id, tx.user_id) {
+      fail error.conflict("someone else has locked out that vehicle's ride", code: "locked_out")
+    }
 
     state.vehicles.put(vehicle_id, Vehicle { ride })
     http.json_of(200, VehicleView { id: vehicle_id, ride })
