@@ -1,5 +1,5 @@
 // Compares the server with a plain model, which keeps only lists of what happened and works every
-// answer out from the start. Its time is in whole hours.
+// answer out from the start. The clock is moved, and times are given, in whole hours.
 import json { Json }
 import server/scenarios { kill, move_clock, start }
 import ./park {
@@ -24,7 +24,7 @@ type Step =
   | set_clock_back(Hours)
   | set_intervals(wheel: Number, is_weekly: Bool, cycles: Count)
   | set_needs(ride: RideName, cars: (Count, Count), parts: PartsList, wheels: Number)
-  | move_wheel(wheel: Number, car: Number?, ago: Hours, is_correction: Bool)
+  | move_wheel(wheel: Number, car: Number?, ago: Hours?, is_correction: Bool)
   | move_car(by_mia: Bool, car: Number, ride: RideName?)
   | log(car: Number, count: Count, ended_ago: Hours, extra_length: Hours)
   | void_trips(Pick)
@@ -37,27 +37,27 @@ type Step =
 
 type Steps = List<Step> where it.size <= 30
 
-data Moved { wheel: Int, car: Number?, hour: Int }
+data Moved { wheel: Int, car: Number?, at: Moment }
 
 data Logged {
   path: Text,
   car: Int,
   count: Int,
-  from: Int,
-  to: Int,
-  hour: Int,
+  from: Moment,
+  to: Moment,
+  at: Moment,
   inspections_before: Int,
 }
 
 data Limits { days: Int = 7, cycles: Int = 100 }
 Limits is Json
 
-data Inspected { path: Text, wheel: Int, has_passed: Bool, hour: Int, is_void: Bool = false }
+data Inspected { path: Text, wheel: Int, has_passed: Bool, at: Moment, is_void: Bool = false }
 data Locked { path: Text, by: Staff, ride: RideName }
 data Needed { id: Text, ride: RideName, min: Int, max: Int, parts: List<(Text, Int)> }
 
 type Model {
-  hour: Int = 0,
+  last_hour: Moment,  // The clock is a little past this, by the time that requests have taken.
   ride_of_car: Map<Int, RideName?> = Map.of_pairs([(1, :comet), (2, :comet)]),
   limits_of_wheel: Map<Int, Limits> = Map.of_pairs([(1, Limits {}), (2, Limits {})]),
   moves: List<Moved> = [],
@@ -68,22 +68,24 @@ type Model {
   retired_wheels: List<Int> = [],
 }
 
-fn Model.car_of(self, wheel: Int, hour: Int) -> Number? {
-  (try @moves.last_where(moved => moved.wheel == wheel and moved.hour <= hour)).car
+fn Model.car_of(self, wheel: Int, at: Moment) -> Number? {
+  (try @moves.last_where(moved => moved.wheel == wheel and moved.at <= at)).car
 }
 
-fn Model.place_of(self, wheel: Int) -> Number? { @car_of(wheel, Int.max_value()) }
+fn Model.place_of(self, wheel: Int) -> Number? {
+  (try @moves.last_where(moved => moved.wheel == wheel)).car
+}
 
-fn Model.was_on_since(self, wheel: Int, car: Int, hour: Int) -> Bool {
-  @car_of(wheel, hour) == car
-    or @moves.any(moved => moved.hour > hour and @car_of(wheel, moved.hour) == car)
+fn Model.was_on_since(self, wheel: Int, car: Int, at: Moment) -> Bool {
+  @car_of(wheel, at) == car
+    or @moves.any(moved => moved.at > at and @car_of(wheel, moved.at) == car)
 }
 
 // The moves that no later one has overridden.
 fn Model.standing_moves(self) -> List<Moved> {
   var standing = List<Moved>()
   for i, moved in @moves {
-    if not @moves[i + 1..].any(later => later.wheel == moved.wheel and later.hour <= moved.hour) {
+    if not @moves[i + 1..].any(later => later.wheel == moved.wheel and later.at <= moved.at) {
       standing.push(moved)
     }
   }
@@ -93,12 +95,12 @@ fn Model.standing_moves(self) -> List<Moved> {
 
 // The moves that put a wheel on the car or took one off it. Each wheel's are in order of time.
 fn Model.moves_of_car(self, car: Int) -> List<Moved> {
-  @standing_moves().filter(moved => moved.car == car or @car_of(moved.wheel, moved.hour - 1) == car)
+  @standing_moves().filter(moved => moved.car == car or @car_of(moved.wheel, moved.at - 1ms) == car)
 }
 
-fn Model.has_moved_since(self, wheel: Int, hour: Int) -> Bool {
+fn Model.has_moved_since(self, wheel: Int, at: Moment) -> Bool {
   @standing_moves().any(moved => {
-    moved.wheel == wheel and if moved.car is none { moved.hour > hour } else { moved.hour >= hour }
+    moved.wheel == wheel and if moved.car is none { moved.at > at } else { moved.at >= at }
   })
 }
 
@@ -107,7 +109,10 @@ fn Model.trips_of(self, wheel: Int) -> List<Logged> {
   var made = List<Logged>()
   for entry in @trips {
     was_fitted = @car_of(wheel, entry.from) == entry.car
-    for later in entry.from..entry.to { expect (@car_of(wheel, later) == entry.car) == was_fitted }
+    for moved in @moves.filter(each => entry.from < each.at < entry.to) {
+      expect (@car_of(wheel, moved.at) == entry.car) == was_fitted
+    }
+
     if was_fitted { made.push(entry) }
   }
 
@@ -121,9 +126,11 @@ fn Model.last_inspection(self, wheel: Int) -> Int {
 
 fn Model.cycles_since(self, wheel: Int) -> Int {
   last = @last_inspection(wheel)
-  hour = @inspections[last].hour
+  inspected_at = @inspections[last].at
   logged_since = @trips_of(wheel).filter(entry => entry.inspections_before > last)
-  logged_since.filter(entry => entry.to > hour or entry.hour < hour).sum(entry => entry.count)
+  logged_since
+    .filter(entry => entry.to > inspected_at or entry.at < inspected_at)
+    .sum(entry => entry.count)
 }
 
 fn Model.faults(self, wheel: Int) -> List<Text> {
@@ -133,9 +140,9 @@ fn Model.faults(self, wheel: Int) -> List<Text> {
 
   var faults = List<Text>()
   if not last.has_passed { faults.push("failed_inspection") }
-  if @hour - last.hour >= limits.days * 24 { faults.push("overdue_by_days") }
+  if now() - last.at >= 24h * limits.days { faults.push("overdue_by_days") }
   if @cycles_since(wheel) >= limits.cycles { faults.push("overdue_by_cycles") }
-  if last.hour > @hour { faults.push("inspected_in_future") }
+  if last.at > now() { faults.push("inspected_in_future") }
   faults
 }
 
@@ -166,11 +173,34 @@ fn Model.wrong_parts(self, car: Int, ride: RideName?) -> List<NamedPart> {
 
 fn Model.pass_hours(edit self, hours: Int) {
   move_clock(1h * hours)
-  @hour += hours
+  @last_hour += 1h * hours
 }
 
-// Takes the step on the server, whose hour 0 is `zero`, and in the model.
-fn Model.take_step(edit self, step: Step, zero: Moment) {
+fn Model.move_wheel(edit self, wheel: Int, car: Number?, given: Moment?, is_correction: Bool) {
+  (id, vehicle, at) = ("wheel-{wheel}", car.map(n => "car-{n}"), given else now())
+  reply = if is_correction { correct_move(id, vehicle, given) } else { move(id, vehicle, given) }
+  is_too_late = @trips.any(entry => {
+    entry.to > at and (entry.car == car or @was_on_since(wheel, entry.car, at))
+  })
+
+  if car is not none and @retired_wheels.has(wheel) {
+    expect reply.text_at("error") == "retired"
+  } else if given is none and @place_of(wheel) == car {
+    expect reply.text_at("error") == "already_there"
+  } else if given is not none and not is_correction and @has_moved_since(wheel, at) {
+    expect reply.text_at("error") == "moved_since"
+  } else if is_too_late {
+    expect reply.text_at("error") == "trips_logged_since"
+  } else {
+    expect reply.status() == 201
+    dated = json.decode<Moment>(reply.json_at("at"))
+    expect at <= dated <= (given else now())
+    @moves.push(Moved { wheel, car, at: dated })
+  }
+}
+
+// Takes the step on the server, and in the model.
+fn Model.take_step(edit self, step: Step) {
   match step {
     :wait_hours(hours) => @pass_hours(hours)
     :wait_half_a_week => @pass_hours(84)
@@ -195,23 +225,7 @@ fn Model.take_step(edit self, step: Step, zero: Moment) {
       @needs.push(Needed { id, ride, min: fewest, max: most, parts })
     }
     :move_wheel(wheel, car, ago, is_correction) => {
-      hour = @hour - ago
-      (id, vehicle, at) = ("wheel-{wheel}", car.map(n => "car-{n}"), zero + 1h * hour)
-      reply = if is_correction { correct_move(id, vehicle, at) } else { move(id, vehicle, at) }
-      is_too_late = @trips.any(entry => {
-        entry.to > hour and (entry.car == car or @was_on_since(wheel, entry.car, hour))
-      })
-
-      if car is not none and @retired_wheels.has(wheel) {
-        expect reply.text_at("error") == "retired"
-      } else if not is_correction and @has_moved_since(wheel, hour) {
-        expect reply.text_at("error") == "moved_since"
-      } else if is_too_late {
-        expect reply.text_at("error") == "trips_logged_since"
-      } else {
-        expect reply.status() == 201
-        @moves.push(Moved { wheel, car, hour })
-      }
+      @move_wheel(wheel, car, ago.map(hours => @last_hour - 1h * hours), is_correction)
     }
     :move_car(by_mia, car, ride) => {
       by = if by_mia { Staff.mia } else { Staff.max }
@@ -226,19 +240,19 @@ fn Model.take_step(edit self, step: Step, zero: Moment) {
     }
     :log(car, fifties, ended_ago, extra_length) => {
       @pass_hours(1)
-      (count, to) = (fifties * 50, @hour - ended_ago)
-      from = to - 1 - extra_length
-      reply = log_trips("car-{car}", count, zero + 1h * from, zero + 1h * to)
-      move_hours = @moves_of_car(car).map(moved => moved.hour)
-      if move_hours.any(hour => from < hour < to) {
+      (count, to) = (fifties * 50, @last_hour - 1h * ended_ago)
+      from = to - 1h * (1 + extra_length)
+      reply = log_trips("car-{car}", count, from, to)
+      move_times = @moves_of_car(car).map(moved => moved.at)
+      if move_times.any(at => from < at < to) {
         expect reply.text_at("error") == "spans_move"
-      } else if move_hours.any(hour => hour > @hour) {
+      } else if move_times.any(at => at > now()) {
         expect reply.text_at("error") == "move_in_future"
       } else {
         expect reply.status() == 201
         path = "/vehicles/car-{car}/cycles/{reply.text_at("id")}"
         inspections_before = @inspections.size
-        @trips.push(Logged { path, car, count, from, to, hour: @hour, inspections_before })
+        @trips.push(Logged { path, car, count, from, to, at: now(), inspections_before })
       }
     }
     :void_trips(pick) => if pick < @trips.size {
@@ -252,7 +266,7 @@ fn Model.take_step(edit self, step: Step, zero: Moment) {
     }
     :inspect_wheel(wheel, has_passed) => {
       path = inspect("wheel-{wheel}", if has_passed { "passed" } else { "failed" })
-      @inspections.push(Inspected { path, wheel, has_passed, hour: @hour })
+      @inspections.push(Inspected { path, wheel, has_passed, at: now() })
     }
     :void_inspection(pick) => if pick < @inspections.size {
       edit inspection = @inspections[pick]
@@ -326,7 +340,7 @@ data NamedMove { component: Text, vehicle: Text, at: Moment }
 data NamedCount { min: Int, max: Int, actual: Int }
 data NamedPart { vehicle: Text, kind: Text, required: Int, fitted: Int }
 
-fn Model.answer(self, ride: RideName, zero: Moment) -> Answer {
+fn Model.answer(self, ride: RideName) -> Answer {
   lockouts =
     @lockouts.filter(each => each.ride == ride).map(each => NamedLockout { mechanic: each.by.name })
   var faulty_components = List<NamedWheel>(), future_moves = List<NamedMove>()
@@ -341,8 +355,8 @@ fn Model.answer(self, ride: RideName, zero: Moment) -> Answer {
       }
 
       for moved in @moves_of_car(car) {
-        if @ride_of_car[car] == ride and moved.wheel == wheel and moved.hour > @hour {
-          at = zero + 1h * moved.hour
+        if @ride_of_car[car] == ride and moved.wheel == wheel and moved.at > now() {
+          at = moved.at
           future_moves.push(NamedMove { component: "wheel-{wheel}", vehicle: "car-{car}", at })
         }
       }
@@ -369,22 +383,23 @@ test "the server agrees with a plain model" (steps: Steps) with scenarios {
   set_time_limit(5m)
   with_comet(() => {
     add_ride("meteor")
-    zero = now()
-    var model = Model {}
+    var model = Model { last_hour: now() }
     for n in 1..=2 {
-      model.take_step(:move_wheel(n, n, 3, true), zero)
-      model.take_step(:inspect_wheel(n, true), zero)
+      at = model.last_hour - 3h
+      expect correct_move("wheel-{n}", "car-{n}", at).status() == 201
+      model.moves.push(Moved { wheel: n, car: n, at })
+      model.take_step(:inspect_wheel(n, true))
     }
 
     for step in steps {
-      model.take_step(step, zero)
+      model.take_step(step)
       for wheel in 1..=2 {
         expect json.decode<Wheel>(operator().get("/components/wheel-{wheel}").body)
           == model.wheel(wheel)
       }
 
       for ride in RideName.all {
-        expect json.decode<Answer>(clearance(ride.name).body) == model.answer(ride, zero)
+        expect json.decode<Answer>(clearance(ride.name).body) == model.answer(ride)
       }
 
       for car in 1..=2 {

@@ -92,7 +92,7 @@ pub fn move(component: Str, vehicle: Text?, at: Moment? = none) -> Reply {
   mechanic().post("/components/{component}/moves", body)
 }
 
-pub fn correct_move(component: Str, vehicle: Text?, at: Moment) -> Reply {
+pub fn correct_move(component: Str, vehicle: Text?, at: Moment?) -> Reply {
   body = json.object().put("vehicle", vehicle).put("at", at).put("is_correction", true).finish()
   mechanic().post("/components/{component}/moves", body)
 }
