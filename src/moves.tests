@@ -1,7 +1,8 @@
 import server/scenarios { wait }
 import ./park {
-  add_component, add_ride, add_vehicle, correct_move, cycles, inspect, log_trips, may_open,
-  mechanic, move, now, operator, supervisor, with_server,
+  add_component, add_ride, add_vehicle, correct_move, cycles, inspect, is_conflict, is_refused_for,
+  log_trips, march, may_open, mechanic, move, now, operator, set_clock, supervisor, with_server,
+  with_three_rides,
 }
 
 with scenarios
@@ -54,6 +55,40 @@ test "a correction overrides what was recorded for the time since" {
     expect place_of_wheel() == `"car-2"` and moves.json_at("items.0.until") == "null"
     expect moves.text_at("items.1.until") == moves.text_at("items.1.at")
     expect moves.text_at("items.2.until") == moves.text_at("items.0.at")
+  })
+}
+
+test "a correction that's later than every move is refused, and two steps make a move later" {
+  with_three_rides(() => {
+    (mistaken, really) = (march(2, "09:00:00"), march(2, "14:00:00"))
+    set_clock(march(2, "18:00:00"))
+    expect move("wheel-1", "car-2", mistaken).status() == 201
+    for refusal in [
+      correct_move("wheel-1", "car-2", really),
+      correct_move("wheel-1", "car-1", mistaken + 1ms),
+      correct_move("wheel-1", "car-1", none),
+    ] {
+      expect is_conflict(refusal, "nothing_to_correct")
+    }
+
+    expect operator().get("/components/wheel-1/moves").int_at("items.size") == 2
+    expect correct_move("wheel-1", "car-1", mistaken).status() == 201
+    expect move("wheel-1", "car-2", really).status() == 201
+    expect log_trips("car-1", 100, march(2, "10:00:00"), march(2, "13:00:00")).status() == 201
+    expect cycles("wheel-1") == 100 and is_refused_for("comet", "wheel-1", "overdue_by_cycles")
+  })
+}
+
+test "a move that's been overridden is nothing to correct, and that's said before trips are" {
+  with_three_rides(() => {
+    set_clock(march(2, "18:00:00"))
+    expect move("wheel-1", "car-2", march(2, "12:00:00")).status() == 201
+    expect correct_move("wheel-1", "car-3", march(2, "09:00:00")).status() == 201
+    expect log_trips("car-3", 5, march(2, "09:00:00")).status() == 201
+
+    expect is_conflict(correct_move("wheel-1", none, march(2, "10:00:00")), "nothing_to_correct")
+    expect is_conflict(correct_move("wheel-1", none, march(2, "09:00:00")), "trips_logged_since")
+    expect is_conflict(correct_move("wheel-1", "car-3", none), "already_there")
   })
 }
 

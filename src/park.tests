@@ -136,6 +136,14 @@ pub fn lock_out(by: TestClient, ride: Str) -> Text {
 pub fn clearance(ride: Str) -> Reply { operator().get("/rides/{ride}/clearance") }
 pub fn may_open(ride: Str) -> Bool { clearance(ride).json_at("may_open") == "true" }
 
+// Whether the ride is refused, and the component that it names first has just that fault.
+pub fn is_refused_for(ride: Str, component: Str, fault: Str) -> Bool {
+  answer = clearance(ride)
+  answer.json_at("may_open") == "false"
+    and answer.text_at("faulty_components.0.id") == component
+    and answer.json_at("faulty_components.0.faults") == "[{json.quote(fault)}]"
+}
+
 // Each item is a vehicle, a kind, the count that's required and the count that's fitted.
 pub fn wrong_parts_json(items: [(Str, Str, Int, Int)]) -> Text {
   objects = items.map(((vehicle, kind, required, fitted)) => {
