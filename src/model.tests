@@ -179,6 +179,7 @@ fn Model.pass_hours(edit self, hours: Int) {
 fn Model.move_wheel(edit self, wheel: Int, car: Number?, given: Moment?, is_correction: Bool) {
   (id, vehicle, at) = ("wheel-{wheel}", car.map(n => "car-{n}"), given else now())
   reply = if is_correction { correct_move(id, vehicle, given) } else { move(id, vehicle, given) }
+  standing = @standing_moves().filter(moved => moved.wheel == wheel)
   is_too_late = @trips.any(entry => {
     entry.to > at and (entry.car == car or @was_on_since(wheel, entry.car, at))
   })
@@ -189,6 +190,8 @@ fn Model.move_wheel(edit self, wheel: Int, car: Number?, given: Moment?, is_corr
     expect reply.text_at("error") == "already_there"
   } else if given is not none and not is_correction and @has_moved_since(wheel, at) {
     expect reply.text_at("error") == "moved_since"
+  } else if is_correction and not standing.any(moved => moved.at >= at) {
+    expect reply.text_at("error") == "nothing_to_correct"
   } else if is_too_late {
     expect reply.text_at("error") == "trips_logged_since"
   } else {

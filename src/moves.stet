@@ -50,17 +50,31 @@ fn record(caller: SignedIn<Text>, request: Request, component_id: Str, new: NewM
       fail error.conflict("the component is already there", code: "already_there")
     }
 
-    if new.at is not none and not new.is_correction { check_no_move_since(state, component_id, at) }
-
     id = tx.new_id()
     move = Move { vehicle, at, by: tx.user_id, recorded_at: tx.now }
-    for vehicle_id in vehicles_affected(state, component_id, move) {
-      check_no_trips_since(state, vehicle_id, at)
-    }
-
-    add_move(edit state, component_id, id, move)
+    check_and_add(edit state, component_id, id, move, new)
     Created(view(id, move)).respond()
   })
+}
+
+// Adds the move, unless it clashes with the moves and trips that are on record.
+fn check_and_add(edit state: State, component_id: Str, id: Str, move: Move, new: NewMove) {
+  require move.until is none
+  claim if succeeds and new.is_correction {
+    any key: (Text, Text) {
+      key.0 == component_id and is_wiped_out(old state, state, key)
+    }
+  }
+
+  if new.at is not none and not new.is_correction {
+    check_no_move_since(state, component_id, move.at)
+  }
+
+  for vehicle_id in vehicles_affected(state, component_id, move) {
+    check_no_trips_since(state, vehicle_id, move.at)
+  }
+
+  add_move(edit state, component_id, id, move)
 }
 
 // The vehicle that the move names, and those that the component was thought to be on since.
@@ -93,7 +107,7 @@ fn add_move(edit state: State, component_id: Str, id: Str, move: Move) {
       }
   }
 
-  // No trips change hands, unless they're ones that `record` looks for.
+  // No trips change hands, unless they're ones that `check_and_add` looks for.
   claim every component: Text, trips: Trips {
     if trips.span.to <= move.at or not is_affected(old state, component_id, move, trips.vehicle) {
       was_fitted(state, component, trips) == was_fitted(old state, component, trips)
@@ -179,6 +193,13 @@ spec fn is_affected(state: State, component_id: Str, new: Move, vehicle_id: Str)
       and move.vehicle == vehicle_id
       and if move.until is some(until) { move.at < until and new.at < until }
   }
+}
+
+// The move under `key` had its component in place for some time, and now has it there for none.
+spec fn is_wiped_out(before: State, after: State, key: (Text, Text)) -> Bool {
+  before.moves.row(key) is some(move)
+    and after.moves.row(key)?.until == move.at
+    and if move.until is some(until) { move.at < until }
 }
 
 // The move under `key` is overridden from `at` if it's the component's, and is otherwise as it was.
