@@ -27,6 +27,7 @@
 12. Every component is in exactly one of the two lists, the retired and the rest.
 13. A retired component is never fitted, so retiring one never clears a ride.
 14. Nobody takes a vehicle off a ride that someone else has locked out.
+15. Every newly accepted correction overrides at least one move.
 
 ## Other rules
 
@@ -80,6 +81,8 @@
   that same time, unless it has `is_correction`.
 - A correction overrides all that was recorded for that component from its `at` on, so any later
   move that was right has to be recorded again.
+- A correction gets `nothing_to_correct` after every other refusal but `trips_logged_since`. So one
+  with no `at` that names the component's present place gets `already_there`.
 - Before a late move or a correction, trips logged since on the vehicles concerned have to be
   voided, and they're logged again afterward. Trips that a fast clock dated in the future hold up
   every move on their vehicle in the same way.

@@ -66,6 +66,11 @@ as $OLIVE /rides/comet/clearance    # "may_open":false, naming the lockout and t
 A move's `at` is for one that's recorded late. To override a mistaken move, and any that followed
 it, also send `"is_correction": true`.
 
+**No correction changes anything before its own time,** which is the present if it has no `at`. So
+it gets 409 `nothing_to_correct` unless the component has a move, not yet wholly overridden, that's
+dated then or later. To make a move later, correct the component back to its old place at the
+mistaken time, then record the move at the true one.
+
 Taking a vehicle off a ride, to another or to none, gets 409 `locked_out` while anyone else has a
 lockout on that ride. Your own lockout doesn't stop it, and stays with the ride. Vehicles may still
 join a locked-out ride, and components may still move. **A vehicle on no ride can't be locked out.**
@@ -170,6 +175,7 @@ Proved of the functions that the routes call:
   voiding a newly logged entry puts its components back exactly as they were.
 - A move puts its component in the new place from its time on. It changes nothing before that time,
   even as a correction, and nothing for another component.
+- A correction is accepted only if it wholly overrides one of its component's moves that still stood.
 - A move could change which components made a vehicle's trips only if it names that vehicle, or the
   component has been on it since the move's time. Just those are picked for the check below.
 - A page of retired components has only retired ones, and a page of the rest has none.

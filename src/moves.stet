@@ -66,7 +66,9 @@ fn check_and_add(edit state: State, component_id: Str, id: Str, move: Move, new:
     }
   }
 
-  if new.at is not none and not new.is_correction {
+  if new.is_correction {
+    check_has_move_to_correct(state, component_id, move.at)
+  } else if new.at is not none {
     check_no_move_since(state, component_id, move.at)
   }
 
@@ -150,6 +152,16 @@ fn check_no_move_since(state: State, component_id: Str, at: Moment) {
         code: "moved_since",
       )
     }
+  }
+}
+
+// A correction changes nothing before its own time, so it would leave a mistaken move standing.
+fn check_has_move_to_correct(state: State, component_id: Str, at: Moment) {
+  if not moves_overridden(state, component_id, at).any(key => state.listed_move(key).at >= at) {
+    fail error.conflict(
+      "no move that still stands is dated {at} or later. To make a move later, correct the component back to its old place at the mistaken time, then record the move at the true one",
+      code: "nothing_to_correct",
+    )
   }
 }
 
