@@ -1,8 +1,8 @@
 import server/scenarios { day, move_clock }
 import ./park {
-  correct_move, cycles, cycles_since, faults, inspect, lock_out, log_trips, march, may_open,
-  mechanic, move, now, operator, run_for_an_hour, set_clock, supervisor, void_as, with_comet,
-  with_three_rides,
+  correct_move, cycles, cycles_since, faults, inspect, is_conflict, lock_out, log_trips, march,
+  may_open, mechanic, move, now, operator, run_for_an_hour, set_clock, supervisor, void_as,
+  with_comet, with_three_rides,
 }
 
 with scenarios
@@ -59,6 +59,25 @@ test "trips that are logged after a swap go to the components that made them" {
     expect log_trips("car-1", 30, opening, swap).status() == 201
     expect log_trips("car-1", 20, swap).status() == 201
     expect cycles("wheel-1") == 30 and cycles("wheel-2") == 20
+  })
+}
+
+test "trips for a time when nothing was fitted are refused, after any other refusal" {
+  with_three_rides(() => {
+    set_clock(march(2, "18:00:00"))
+    (from, to) = (march(2, "10:00:00") - day * 365, march(2, "13:00:00") - day * 365)
+    expect is_conflict(log_trips("car-1", 100, from, to), "nothing_fitted")
+    expect operator().get("/vehicles/car-1/cycles").json_at("items") == "[]"
+
+    off = march(2, "09:00:00")
+    expect move("wheel-1", none, off).status() == 201
+    expect is_conflict(log_trips("car-1", 10, off, off + 1h), "nothing_fitted")
+    expect is_conflict(log_trips("car-1", 10, off - 1h, off + 1h), "spans_move")
+    expect log_trips("car-1", 10, off - 1h, off).status() == 201
+    expect cycles("wheel-1") == 10
+
+    set_clock(off - 1h)
+    expect is_conflict(log_trips("car-1", 100, from, to), "move_in_future")
   })
 }
 
