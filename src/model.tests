@@ -251,6 +251,8 @@ fn Model.take_step(edit self, step: Step) {
         expect reply.text_at("error") == "spans_move"
       } else if move_times.any(at => at > now()) {
         expect reply.text_at("error") == "move_in_future"
+      } else if not [1, 2].any(wheel => @car_of(wheel, from) == car) {
+        expect reply.text_at("error") == "nothing_fitted"
       } else {
         expect reply.status() == 201
         path = "/vehicles/car-{car}/cycles/{reply.text_at("id")}"

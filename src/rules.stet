@@ -241,6 +241,16 @@ pub State is saved_state.Stored {
     )
     proved require kept_counting
 
+    // By the rule above, whichever these are gain the trips. An entry from before this rule may
+    // have none, and can still be voided.
+    reaches_some = trips.all_changes(before.trips, (_, was, now) => {
+      (none, some(logged)) = (was, now) else return true
+      not counting.fitted_throughout(after, logged).is_empty()
+    })
+
+    kept_reach = tx.keeps_rule("a new entry's trips reach at least one component", reaches_some)
+    proved require kept_reach
+
     only_own_lockouts = lockouts.all_changes(before.lockouts, (_, was, now) => match (was, now) {
       (_, none) => false
       (none, some(placed)) =>

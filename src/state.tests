@@ -84,7 +84,10 @@ fn void_by(person: Person) -> Void {
 }
 
 fn is_allowed(person: Person, now: Moment = morning + 1h, make_edit: fn(edit State)) -> Bool {
-  before = small_park()
+  is_allowed_from(small_park(), person, now, make_edit)
+}
+
+fn is_allowed_from(before: State, person: Person, now: Moment, make_edit: fn(edit State)) -> Bool {
   var after = copy before, tx = saved_state.fake_tx(person.name, now, person.role)
   make_edit(edit after)
   saved_state.run_rules(before, after, edit tx)
@@ -359,6 +362,19 @@ test "logging adds an entry's trips once to each count, and voiding takes them o
   })
 }
 
+// Logs an entry that the spare gains, having been on its vehicle all day. `make_edit` does the
+// rest.
+fn is_allowed_with_spare(entry: Trips, make_edit: fn(edit State)) -> Bool {
+  var before = small_park()
+  fitted = Move { ..wheel_fitted, vehicle: entry.vehicle, at: morning - 24h }
+  before.moves.insert(("spare", "1"), fitted)
+  is_allowed_from(before, olive, entry.logged_at, state => {
+    state.trips.put("3", entry)
+    expect state.components.update("spare", spare => { spare.cycles += entry.count })
+    make_edit(edit state)
+  })
+}
+
 test "an entry's trips go to no component that didn't make them" {
   expect not is_allowed(olive, state => {
     add_trips(edit state, "3", five_trips)
@@ -366,21 +382,31 @@ test "an entry's trips go to no component that didn't make them" {
   })
 
   elsewhere = Trips { ..five_trips, vehicle: "car-2" }
-  expect is_allowed(olive, state => state.trips.put("3", elsewhere))
-  expect not is_allowed(olive, state => add_trips(edit state, "3", elsewhere))
+  expect is_allowed_with_spare(elsewhere, _ => {})
+  expect not is_allowed_with_spare(elsewhere, state => recount(edit state, 5, 5))
+}
+
+test "a new entry's trips reach at least one component, and an older one is voided even if not" {
+  unmade = Trips { ..five_trips, vehicle: "car-2" }
+  expect not is_allowed(olive, state => state.trips.put("3", unmade))
+
+  var before = small_park()
+  before.trips.insert("3", unmade)
+  expect is_allowed_from(before, sue, morning + 1h, state => {
+    state.trips.put("3", Trips { ..unmade, void: void_by(sue) })
+    counting.take_back_cycles(edit state, "3", unmade)
+  })
 }
 
 test "trips are logged only if the moves say who made them" {
   spanning = Trips { ..five_trips, span: Span { from: morning - 30m, to: morning + 1h } }
-  expect not is_allowed(olive, state => state.trips.put("3", spanning))
+  expect not is_allowed_with_spare(spanning, _ => {})
 
   // At this time, the wheel's move onto car-1 is in the future.
   early = morning - 1h
   entry = Trips { ..five_trips, span: Span { from: early - 1h, to: early }, logged_at: early }
-  expect not is_allowed(olive, now: early, state => state.trips.put("3", entry))
-  expect is_allowed(olive, now: early, state => {
-    state.trips.put("3", Trips { ..entry, vehicle: "car-3" })
-  })
+  expect not is_allowed_with_spare(entry, _ => {})
+  expect is_allowed_with_spare(Trips { ..entry, vehicle: "car-3" }, _ => {})
 }
 
 test "two entries can't share one count, and a void can't bring longer intervals" {
