@@ -28,6 +28,7 @@
 13. A retired component is never fitted, so retiring one never clears a ride.
 14. Nobody takes a vehicle off a ride that someone else has locked out.
 15. Every newly accepted correction overrides at least one move.
+16. Every newly accepted entry of trips reaches at least one component.
 
 ## Other rules
 
@@ -58,7 +59,8 @@
 - Looking at a vehicle with an empty `?ride=` gets 404, like any other unknown ride.
 - A full store and a half-done correction aren't causes.
 - Trips go to the components that were fitted when they were made, however late they're logged.
-- An entry for a time when nothing was fitted to its vehicle is accepted, and counts for nothing.
+- An entry gets `nothing_fitted` after every other refusal. Any such entry that's already saved
+  stays, counts for nothing, and can still be voided.
 - An entry whose time spans a move on its vehicle is refused, and has to be logged in two parts.
   A mistaken move that's been undone still splits an entry, since the correction is a move too.
 - While a move onto or off a vehicle is dated after the present, because the clock was set back,

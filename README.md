@@ -71,6 +71,9 @@ it gets 409 `nothing_to_correct` unless the component has a move, not yet wholly
 dated then or later. To make a move later, correct the component back to its old place at the
 mistaken time, then record the move at the true one.
 
+An entry of trips for a time when nothing was fitted to its vehicle gets 409 `nothing_fitted`.
+**A wrong date isn't caught if something was fitted then.** The trips count for whatever that was.
+
 Taking a vehicle off a ride, to another or to none, gets 409 `locked_out` while anyone else has a
 lockout on that ride. Your own lockout doesn't stop it, and stays with the ride. Vehicles may still
 join a locked-out ride, and components may still move. **A vehicle on no ride can't be locked out.**
@@ -152,6 +155,7 @@ Proved of every change, whichever route makes it, and also checked as it's saved
 - Logging an entry adds its trips once to each component that the recorded moves put on that vehicle
   throughout, and to no other. They count toward the next inspection too, unless they had ended by
   the last one and the clock isn't behind it.
+- Every new entry reaches at least one component.
 - Voiding an entry subtracts its trips once from those components, and from no other. They come off
   the count since the last inspection only if they were added to it. That trusts the library to give
   out ids in order.

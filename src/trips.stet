@@ -56,8 +56,15 @@ fn log(caller: SignedIn<Text>, request: Request, vehicle_id: Str, new: NewTrips)
       )
     }
 
-    id = tx.new_id()
     trips = Trips { vehicle: vehicle_id, count: new.count, span, by: tx.user_id, logged_at: tx.now }
+    if counting.fitted_throughout(state, trips).is_empty() {
+      fail error.conflict(
+        "nothing was fitted to that vehicle from {span.from} to {span.to}, so check the date, or have a mechanic record the moves first",
+        code: "nothing_fitted",
+      )
+    }
+
+    id = tx.new_id()
     state.trips.insert(id, trips)
     counting.add_cycles(edit state, trips)
     Created(view(id, trips)).respond()

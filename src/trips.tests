@@ -1,11 +1,17 @@
 import server/scenarios { day, move_clock }
 import ./park {
-  correct_move, cycles, cycles_since, faults, inspect, is_conflict, lock_out, log_trips, march,
-  may_open, mechanic, move, now, operator, run_for_an_hour, set_clock, supervisor, void_as,
-  with_comet, with_three_rides,
+  add_component, correct_move, cycles, cycles_since, faults, inspect, is_conflict, lock_out,
+  log_trips, march, may_open, mechanic, move, now, operator, run_for_an_hour, set_clock, supervisor,
+  void_as, with_comet, with_three_rides,
 }
 
 with scenarios
+
+// So that the vehicle's trips are still accepted once its wheel has left.
+fn fit_lap_bar(vehicle: Str) {
+  add_component("bar", "lap bar")
+  expect move("bar", vehicle).status() == 201
+}
 
 test "only an operator logs cycles, for a time that has passed" {
   with_comet(() => {
@@ -33,7 +39,9 @@ test "a count follows its component, so a swap doesn't make it look fresh" {
     _ = run_for_an_hour("car-1", 60)
     _ = run_for_an_hour("car-2", 7)
     expect move("wheel-1", none).status() == 201
+    fit_lap_bar("car-1")
     _ = run_for_an_hour("car-1", 500)
+    expect move("bar", none).status() == 201
     expect move("wheel-1", "car-2").status() == 201
     _ = run_for_an_hour("car-2", 39)
     expect cycles("wheel-1") == 99 and may_open("comet")
@@ -153,9 +161,9 @@ test "trips under a clock that was set back count toward the next inspection" {
 
 test "a late move isn't refused for trips on a vehicle that the component had already left" {
   with_comet(() => {
+    fit_lap_bar("car-1")
     _ = run_for_an_hour("car-1", 10)
-    left_at = now()
-    expect move("wheel-1", none).status() == 201
+    left_at = json.decode<Moment>(move("wheel-1", none).json_at("at"))
     _ = run_for_an_hour("car-1", 20)
 
     expect correct_move("wheel-1", "car-2", left_at - 1ms).text_at("error") == "trips_logged_since"
@@ -180,6 +188,7 @@ test "a late move is refused for trips on a vehicle that the component was only 
 
 test "a move under a clock that ran fast doesn't let a component miss its trips" {
   with_comet(() => {
+    fit_lap_bar("car-1")
     swap = now()
     fast_by = day * 365 * each(1, 72)
     move_clock(fast_by)
