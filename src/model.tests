@@ -190,6 +190,8 @@ fn Model.move_wheel(edit self, wheel: Int, car: Number?, given: Moment?, is_corr
     expect reply.text_at("error") == "already_there"
   } else if given is not none and not is_correction and @has_moved_since(wheel, at) {
     expect reply.text_at("error") == "moved_since"
+  } else if given is none and not is_correction and standing.any(moved => moved.at > at) {
+    expect reply.text_at("error") == "moved_since"
   } else if is_correction and not standing.any(moved => moved.at >= at) {
     expect reply.text_at("error") == "nothing_to_correct"
   } else if is_too_late {
@@ -384,8 +386,7 @@ fn Model.answer(self, ride: RideName) -> Answer {
   }
 }
 
-test "the server agrees with a plain model" (steps: Steps) with scenarios {
-  set_time_limit(5m)
+fn compare_with_model(steps: [Step]) {
   with_comet(() => {
     add_ride("meteor")
     var model = Model { last_hour: now() }
@@ -418,4 +419,35 @@ test "the server agrees with a plain model" (steps: Steps) with scenarios {
       }
     }
   })
+}
+
+test "the server agrees with a plain model" (steps: Steps) with scenarios {
+  set_time_limit(5m)
+  compare_with_model(steps)
+}
+
+const timed_steps: List<Step> = [
+  :move_wheel(1, 2, none, false),
+  :move_wheel(1, none, none, false),
+  :move_wheel(1, 2, 0, false),
+  :move_wheel(1, 1, none, true),
+  :move_wheel(1, none, 1, true),
+  :log(1, 1, 0, 0),
+  :log(2, 1, 0, 1),
+  :inspect_wheel(1, true),
+]
+
+// Steps that are drawn seldom leave a record in the future and then run into it.
+test "it agrees on every two steps that the clock is set back between" with scenarios {
+  set_time_limit(5m)
+  compare_with_model([
+    :wait_hours(3),
+    each(timed_steps),
+    :set_clock_back(each(1, 3)),
+    each(timed_steps),
+    :log(1, 1, 0, 0),  // This may come before the clock catches up, and the next comes after.
+    :wait_hours(2),
+    :log(1, 2, 3, 0),
+    :void_trips(0),
+  ])
 }

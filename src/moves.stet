@@ -66,6 +66,15 @@ fn check_and_add(edit state: State, component_id: Str, id: Str, move: Move, new:
     }
   }
 
+  // Only a correction can lose any of the time that a later move has its component in place for.
+  claim if not new.is_correction {
+    every key: (Text, Text) {
+      if (old state).moves.row(key) is some(other) and other.at > move.at {
+        state.moves.row(key) == other
+      }
+    }
+  }
+
   if new.is_correction {
     check_has_move_to_correct(state, component_id, move.at)
   } else if new.at is not none {
