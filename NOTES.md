@@ -80,7 +80,9 @@
 - Trips that are logged while the clock is behind a component's last inspection count toward the
   next one, whatever their times.
 - A move with `at` is refused (`moved_since`) if the component has a later move, or was fitted at
-  that same time, unless it has `is_correction`.
+  that same time, unless it has `is_correction`. One with no `at` is refused in the same way if the
+  component has a move that's dated after the present, though `already_there` comes first. A move
+  that's been wholly overridden counts for neither.
 - A correction overrides all that was recorded for that component from its `at` on, so any later
   move that was right has to be recorded again.
 - A correction gets `nothing_to_correct` after every other refusal but `trips_logged_since`. So one

@@ -126,6 +126,10 @@ that was 3 days fast, a 7-day inspection lasts until the 10th day, and trips mad
 by where the component was before its move. So don't wait for the refusal to pass. Inspect the
 component again, or correct the move with its true `at` and `is_correction`.
 
+**Under a slow clock,** a move with no `at` gets 409 `moved_since` if the component has a move, not
+yet wholly overridden, that's dated after the present. Put the clock right, and then record the move
+with its true `at`. Send `is_correction` only if the other move is the mistaken one.
+
 **A full store and a half-done correction don't close a ride.** A full store refuses trips and
 moves, and partway through a correction, the voided trips and overridden moves are still to be
 recorded again. In either case, a mechanic should lock the ride out until its records have caught
@@ -179,6 +183,7 @@ Proved of the functions that the routes call:
   voiding a newly logged entry puts its components back exactly as they were.
 - A move puts its component in the new place from its time on. It changes nothing before that time,
   even as a correction, and nothing for another component.
+- Only a correction overrides a move that's dated later than its own time.
 - A correction is accepted only if it wholly overrides one of its component's moves that still stood.
 - A move could change which components made a vehicle's trips only if it names that vehicle, or the
   component has been on it since the move's time. Just those are picked for the check below.
@@ -201,7 +206,7 @@ Only tested, by examples, against a plain model of the spec, and under simulated
 - What `GET /vehicles/:id` and `GET /components/:id` show.
 - That the two lists of components leave none out, go by id and have no short page but the last, and
   that a retired component shows no faults.
-- That a move which is recorded late overrides no later one, unless it's sent as a correction.
+- That a move with `at` overrides no fitting at that same time, unless it's sent as a correction.
 - That acknowledged writes outlast a crash, and that a retry doesn't count twice.
 - That a lockout, a failed inspection and the voiding of an inspection are accepted when the disk is
   nearly full (test/full_store.stet and test/full_store_sizes.stet). No test fills the memory, and a

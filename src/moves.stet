@@ -77,7 +77,9 @@ fn check_and_add(edit state: State, component_id: Str, id: Str, move: Move, new:
 
   if new.is_correction {
     check_has_move_to_correct(state, component_id, move.at)
-  } else if new.at is not none {
+  } else if new.at is none {
+    check_no_future_move(state, component_id, move.at)
+  } else {
     check_no_move_since(state, component_id, move.at)
   }
 
@@ -153,11 +155,28 @@ fn end_earlier_moves(edit state: State, component_id: Str, at: Moment) {
 // A move that's only late mustn't override a later one, which may well be right. Of a removal and a
 // fitting at the same time, the fitting is the later.
 fn check_no_move_since(state: State, component_id: Str, at: Moment) {
+  claim if succeeds { has_no_later_move(state, component_id, at) }
+
   for key in moves_overridden(state, component_id, at) {
     other = state.listed_move(key)
     if other.at > at or (other.at == at and other.vehicle is not none) {
       fail error.conflict(
         "this would override the component's move at {other.at}, which takes `is_correction`",
+        code: "moved_since",
+      )
+    }
+  }
+}
+
+// The clock may be slow, and that move right. One from this same millisecond has simply come first.
+fn check_no_future_move(state: State, component_id: Str, now: Moment) {
+  claim succeeds == has_no_later_move(state, component_id, now)
+
+  for key in moves_overridden(state, component_id, now) {
+    other = state.listed_move(key)
+    if other.at > now {
+      fail error.conflict(
+        "the component has a move at {other.at}, which is in the future, so check the server's clock. Overriding that move takes `is_correction`",
         code: "moved_since",
       )
     }
@@ -213,6 +232,15 @@ spec fn is_affected(state: State, component_id: Str, new: Move, vehicle_id: Str)
     state.moves.row((component_id, move_id)) is some(move)
       and move.vehicle == vehicle_id
       and if move.until is some(until) { move.at < until and new.at < until }
+  }
+}
+
+// Any of the component's moves that's dated after `at` has been wholly overridden.
+spec fn has_no_later_move(state: State, component_id: Str, at: Moment) -> Bool {
+  every key: (Text, Text) {
+    if key.0 == component_id and state.moves.row(key) is some(move) and move.at > at {
+      move.until is some(until) and until <= move.at
+    }
   }
 }
 
