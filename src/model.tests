@@ -1,5 +1,5 @@
 // Compares the server with a plain model, which keeps only lists of what happened and works every
-// answer out from the start. The clock is moved, and times are given, in whole hours.
+// answer out from the start. The clock is moved, and times are given, in whole ticks.
 import json { Json }
 import server/scenarios { kill, move_clock, start }
 import ./park {
@@ -9,7 +9,7 @@ import ./park {
 }
 
 type Number = Int where 1 <= it <= 2  // of a wheel or a car
-type Hours = Int where 0 <= it <= 3
+type Ticks = Int where 0 <= it <= 3
 type Pick = Int where 0 <= it <= 3
 type Count = Int where 1 <= it <= 3  // Cycles are in fifties.
 type RideName = comet | meteor
@@ -19,14 +19,14 @@ type Staff = mia | max | sue
 type PartsList = wheels | shouted_wheels | wheels_then_bar | bar_then_wheels | bar
 
 type Step =
-  | wait_hours(Hours)
+  | wait(Ticks)
   | wait_half_a_week
-  | set_clock_back(Hours)
+  | set_clock_back(Ticks)
   | set_intervals(wheel: Number, is_weekly: Bool, cycles: Count)
   | set_needs(ride: RideName, cars: (Count, Count), parts: PartsList, wheels: Number)
-  | move_wheel(wheel: Number, car: Number?, ago: Hours?, is_correction: Bool)
+  | move_wheel(wheel: Number, car: Number?, ago: Ticks?, is_correction: Bool)
   | move_car(by_mia: Bool, car: Number, ride: RideName?)
-  | log(car: Number, count: Count, ended_ago: Hours, extra_length: Hours)
+  | log(car: Number, count: Count, ended_ago: Ticks, extra_length: Ticks)
   | void_trips(Pick)
   | inspect_wheel(wheel: Number, has_passed: Bool)
   | void_inspection(Pick)
@@ -57,7 +57,8 @@ data Locked { path: Text, by: Staff, ride: RideName }
 data Needed { id: Text, ride: RideName, min: Int, max: Int, parts: List<(Text, Int)> }
 
 type Model {
-  last_hour: Moment,  // The clock is a little past this, by the time that requests have taken.
+  tick: Duration,
+  last_tick: Moment,  // The clock is a little past this, by the time that requests have taken.
   ride_of_car: Map<Int, RideName?> = Map.of_pairs([(1, :comet), (2, :comet)]),
   limits_of_wheel: Map<Int, Limits> = Map.of_pairs([(1, Limits {}), (2, Limits {})]),
   moves: List<Moved> = [],
@@ -171,9 +172,9 @@ fn Model.wrong_parts(self, car: Int, ride: RideName?) -> List<NamedPart> {
   wrong
 }
 
-fn Model.pass_hours(edit self, hours: Int) {
-  move_clock(1h * hours)
-  @last_hour += 1h * hours
+fn Model.pass(edit self, time: Duration) {
+  move_clock(time)
+  @last_tick += time
 }
 
 fn Model.move_wheel(edit self, wheel: Int, car: Number?, given: Moment?, is_correction: Bool) {
@@ -207,9 +208,9 @@ fn Model.move_wheel(edit self, wheel: Int, car: Number?, given: Moment?, is_corr
 // Takes the step on the server, and in the model.
 fn Model.take_step(edit self, step: Step) {
   match step {
-    :wait_hours(hours) => @pass_hours(hours)
-    :wait_half_a_week => @pass_hours(84)
-    :set_clock_back(hours) => @pass_hours(-hours)
+    :wait(ticks) => @pass(@tick * ticks)
+    :wait_half_a_week => @pass(84h)
+    :set_clock_back(ticks) => @pass(@tick * -ticks)
     :set_intervals(wheel, is_weekly, fifties) => {
       limits = Limits { days: if is_weekly { 7 } else { 3 }, cycles: fifties * 50 }
       expect supervisor().put("/components/wheel-{wheel}/intervals", json.encode(limits)).status()
@@ -230,7 +231,7 @@ fn Model.take_step(edit self, step: Step) {
       @needs.push(Needed { id, ride, min: fewest, max: most, parts })
     }
     :move_wheel(wheel, car, ago, is_correction) => {
-      @move_wheel(wheel, car, ago.map(hours => @last_hour - 1h * hours), is_correction)
+      @move_wheel(wheel, car, ago.map(ticks => @last_tick - @tick * ticks), is_correction)
     }
     :move_car(by_mia, car, ride) => {
       by = if by_mia { Staff.mia } else { Staff.max }
@@ -244,9 +245,9 @@ fn Model.take_step(edit self, step: Step) {
       }
     }
     :log(car, fifties, ended_ago, extra_length) => {
-      @pass_hours(1)
-      (count, to) = (fifties * 50, @last_hour - 1h * ended_ago)
-      from = to - 1h * (1 + extra_length)
+      @pass(@tick)
+      (count, to) = (fifties * 50, @last_tick - @tick * ended_ago)
+      from = to - @tick * (1 + extra_length)
       reply = log_trips("car-{car}", count, from, to)
       move_times = @moves_of_car(car).map(moved => moved.at)
       if move_times.any(at => from < at < to) {
@@ -386,12 +387,12 @@ fn Model.answer(self, ride: RideName) -> Answer {
   }
 }
 
-fn compare_with_model(steps: [Step]) {
+fn compare_with_model(tick: Duration, steps: [Step]) {
   with_comet(() => {
     add_ride("meteor")
-    var model = Model { last_hour: now() }
+    var model = Model { tick, last_tick: now() }
     for n in 1..=2 {
-      at = model.last_hour - 3h
+      at = model.last_tick - tick * 3
       expect correct_move("wheel-{n}", "car-{n}", at).status() == 201
       model.moves.push(Moved { wheel: n, car: n, at })
       model.take_step(:inspect_wheel(n, true))
@@ -399,6 +400,7 @@ fn compare_with_model(steps: [Step]) {
 
     for step in steps {
       model.take_step(step)
+      expect now() - model.last_tick < tick  // or the model couldn't tell which came first
       for wheel in 1..=2 {
         expect json.decode<Wheel>(operator().get("/components/wheel-{wheel}").body)
           == model.wheel(wheel)
@@ -423,7 +425,15 @@ fn compare_with_model(steps: [Step]) {
 
 test "the server agrees with a plain model" (steps: Steps) with scenarios {
   set_time_limit(5m)
-  compare_with_model(steps)
+  compare_with_model(1h, steps)
+}
+
+// The store's own time stands still through a step back of up to a minute.
+const short_tick = 15s
+
+test "it agrees when the clock moves by seconds" (steps: Steps) with scenarios {
+  set_time_limit(5m)
+  compare_with_model(short_tick, steps)
 }
 
 const timed_steps: List<Step> = [
@@ -440,13 +450,13 @@ const timed_steps: List<Step> = [
 // Steps that are drawn seldom leave a record in the future and then run into it.
 test "it agrees on every two steps that the clock is set back between" with scenarios {
   set_time_limit(5m)
-  compare_with_model([
-    :wait_hours(3),
+  compare_with_model(each(1h, short_tick), [
+    :wait(3),
     each(timed_steps),
     :set_clock_back(each(1, 3)),
     each(timed_steps),
     :log(1, 1, 0, 0),  // This may come before the clock catches up, and the next comes after.
-    :wait_hours(2),
+    :wait(2),
     :log(1, 2, 3, 0),
     :void_trips(0),
   ])

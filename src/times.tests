@@ -1,8 +1,9 @@
 // What a write takes for the present, after the clock is set back by a little.
+import json
 import server/scenarios { Reply, move_clock }
 import ./park {
   clearance, correct_move, cycles, cycles_since, faults, inspect, is_conflict, is_refused_for,
-  log_trips, march, may_open, move, set_clock, supervisor, void_as, with_three_rides,
+  log_trips, march, may_open, move, now, operator, set_clock, supervisor, void_as, with_three_rides,
 }
 
 with scenarios
@@ -75,4 +76,38 @@ test "a new inspection replaces one that the clock is just behind, and counts th
     set_clock(march(2, "10:00:00"))
     expect log_one_trip("car-1").status() == 201 and cycles_since("wheel-1") == 1
   })
+}
+
+// Each request is sent with the clock that far behind the record that it runs into. It takes up to
+// 2 ms to arrive, so a scene can't try a smaller step than 3.
+fn expect_the_same_rules(step: Duration) {
+  from_nine_o_clock(() => {
+    opening = march(1, "09:00:00")
+    _ = inspect("wheel-3", "passed")
+    inspected_at = time_in(operator().get("/components/wheel-3"), "last_inspection.at")
+    set_clock(inspected_at - step)
+    expect log_trips("car-3", 1, opening, inspected_at).text_at("error") == "in_future"
+    set_clock(inspected_at - step)
+    expect time_in(log_trips("car-3", 1, opening), "to") < inspected_at
+    expect cycles_since("wheel-3") == 1
+
+    set_clock(march(2, "10:00:00"))
+    moved_at = time_in(move("wheel-1", "car-2"), "at")
+    for car in ["car-1", "car-2"] {
+      set_clock(moved_at - step)
+      expect is_conflict(log_trips(car, 1, opening), "move_in_future")
+    }
+  })
+}
+
+fn time_in(reply: Reply, path: Str) -> Moment { json.decode<Moment>(reply.json_at(path)) }
+
+type StepInMs = Int where 3 <= it <= 120_000
+
+test "trips are counted or refused by the same rules, however small the step back" (ms: StepInMs) {
+  expect_the_same_rules(1ms * ms)
+}
+
+test "that holds on both sides of a minute, where the store starts to follow the clock" {
+  expect_the_same_rules(1m + 1ms * each(-3..=5))
 }
