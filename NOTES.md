@@ -29,6 +29,8 @@
 14. Nobody takes a vehicle off a ride that someone else has locked out.
 15. Every newly accepted correction overrides at least one move.
 16. Every newly accepted entry of trips reaches at least one component.
+17. After the clock is set back, trips are counted or refused by the same rules, however small the
+    step.
 
 ## Other rules
 
@@ -71,6 +73,9 @@
   off its old vehicle and going straight back on. That's still a cause there, and is named once.
 - An entry whose time spans an inspection counts in full toward the next one.
 - Trips are counted even if the ride was closed, or their time overlaps another entry's.
+- Trips, moves and inspections are dated and judged by what the clock reads. A time that's only kept
+  for the record, such as a lockout's or a move's `recorded_at`, can be up to a minute ahead of it
+  just after it's set back.
 - An inspection counts from when it's recorded, and can't be backdated.
 - Voiding a component's last inspection leaves it uninspected. The one before doesn't come back.
 - An inspection that's dated after the present, because the clock was set back, closes the ride

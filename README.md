@@ -203,6 +203,9 @@ Only tested, by examples, against a plain model of the spec, and under simulated
 - Which kinds match when a vehicle's parts are counted.
 - The rest of a clearance: whose each lockout is, each faulty component's vehicle and kind,
   `components_checked`, `requirements`, and that `wrong_parts` is in order with no repeats.
+- That trips, moves and inspections go by what the clock reads, however little it was set back. The
+  proofs above take a write's "present" as given, and only hold it to within a minute of the store's
+  own time. The tests try steps of 3 ms and up.
 - What `GET /vehicles/:id` and `GET /components/:id` show.
 - That the two lists of components leave none out, go by id and have no short page but the last, and
   that a retired component shows no faults.

@@ -10,6 +10,7 @@ import ./paging { Listing, PageQuery }
 import ./state {
   database, Component, Intervals, LastInspection, Name, read_now, Remark, Retirement, State, Tag,
 }
+import ./times { present }
 
 pub fn add_routes(edit router: http.Router<Text>) {
   router.write("POST /components", register)
@@ -54,7 +55,7 @@ fn register(caller: SignedIn<Text>, request: Request, new: NewComponent) -> Resp
 
     component = Component { kind: new.kind, intervals: new.intervals, cycles: new.cycles }
     state.components.insert(new.id, component)
-    Created(view(state, new.id, component, tx.now)).respond()
+    Created(view(state, new.id, component, present(tx))).respond()
   })
 }
 
@@ -75,7 +76,7 @@ fn set_intervals(
     )
     component.intervals = intervals
     state.components.put(component_id, component)
-    http.json_of(200, view(state, component_id, component, tx.now))
+    http.json_of(200, view(state, component_id, component, present(tx)))
   })
 }
 
@@ -104,7 +105,7 @@ fn retire(
 
     retirement = Retirement { reason: new.reason, by: tx.user_id, at: tx.now }
     state.retirements.insert(component_id, retirement)
-    http.json_of(200, view(state, component_id, component, tx.now))
+    http.json_of(200, view(state, component_id, component, present(tx)))
   })
 }
 

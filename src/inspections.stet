@@ -7,6 +7,7 @@ import ./access
 import ./full_store { Extent, save_less_if_needed }
 import ./paging { Listing, PageQuery, listing }
 import ./state { database, Inspection, LastInspection, Outcome, Remark, Void }
+import ./times { present }
 import ./voiding { VoidRequest, mark_void }
 
 pub fn add_routes(edit router: http.Router<Text>) {
@@ -48,11 +49,11 @@ fn save(
     state.check_not_retired(component_id)
     if new.outcome is :failed { extent.allow_when_full(edit tx) }  // The ride has to close.
 
-    id = tx.new_id()
+    (id, at) = (tx.new_id(), present(tx))
     note = new.note.map(text => extent.text(text))
-    inspection = Inspection { outcome: new.outcome, note, by: tx.user_id, at: tx.now }
+    inspection = Inspection { outcome: new.outcome, note, by: tx.user_id, at }
     state.inspections.insert((component_id, id), inspection)
-    component.last_inspection = LastInspection { id, outcome: new.outcome, at: tx.now }
+    component.last_inspection = LastInspection { id, outcome: new.outcome, at }
     state.components.put(component_id, component)
     Created(view(id, inspection)).respond()
   })

@@ -428,8 +428,9 @@ test "the server agrees with a plain model" (steps: Steps) with scenarios {
   compare_with_model(1h, steps)
 }
 
-// The store's own time stands still through a step back of up to a minute.
-const short_tick = 15s
+// The store's own time stands still through a step back of up to a minute. The requests of
+// the longest run take about 15 seconds.
+const short_tick = 20s
 
 test "it agrees when the clock moves by seconds" (steps: Steps) with scenarios {
   set_time_limit(5m)

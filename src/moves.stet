@@ -8,7 +8,7 @@ import ./access
 import ./counting { was_fitted }
 import ./paging { Listing, PageQuery, listing }
 import ./state { database, Move, State, Tag, Trips }
-import ./times { past_time }
+import ./times { past_time, present }
 
 pub fn add_routes(edit router: http.Router<Text>) {
   router.write("POST /components/:component_id/moves", record)
@@ -42,7 +42,7 @@ fn record(caller: SignedIn<Text>, request: Request, component_id: Str, new: NewM
     _ = state.component(component_id)
     if vehicle is some(vehicle_id) { _ = state.vehicle(vehicle_id) }
 
-    at = past_time(new.at, tx.now)
+    at = past_time(new.at, present(tx))
 
     // Even a move that's dated before the retirement would leave the component fitted now.
     if vehicle is not none { state.check_not_retired(component_id) }

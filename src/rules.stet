@@ -144,7 +144,7 @@ pub State is saved_state.Stored {
       (_, was, now) => match (was, now) {
         (_, none) => false
         (none, some(made)) => made.by == tx.user_id
-          and made.at == tx.now
+          and may_be_present(made.at, tx)
           and made.void is none
           and access.may(tx, :inspect)
         (some(made), some(voided)) => made == Inspection { ..voided, void: none }
@@ -187,8 +187,8 @@ pub State is saved_state.Stored {
     trips_stay = trips.all_changes(before.trips, (_, was, now) => match (was, now) {
       (_, none) => false
       (none, some(logged)) => logged.by == tx.user_id
-        and logged.logged_at == tx.now
-        and logged.span.to <= tx.now
+        and may_be_present(logged.logged_at, tx)
+        and logged.span.to <= logged.logged_at
         and logged.void is none
         and access.may(tx, :log_cycles)
       (some(logged), some(voided)) => logged == Trips { ..voided, void: none }
@@ -215,7 +215,7 @@ pub State is saved_state.Stored {
     has_known_makers = trips.all_changes(before.trips, (_, was, now) => {
       (none, some(logged)) = (was, now) else return true
       counting.move_during(after, logged.vehicle, logged.span) is none
-        and counting.move_after(after, logged.vehicle, tx.now) is none
+        and counting.move_after(after, logged.vehicle, logged.logged_at) is none
     })
 
     kept_makers =

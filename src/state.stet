@@ -8,6 +8,7 @@ import server/saved_state { Tx }
 import server/store
 import ./access
 import ./counting
+import ./times { may_be_present }
 
 // The park's own name for a ride, a vehicle or a component. It has no capitals, so that one serial
 // number can't be registered a second time in another spelling.

@@ -341,6 +341,30 @@ test "only operators log trips, which stay on record" {
   })
 }
 
+test "an inspection or an entry is dated by the clock, which is at most a minute behind the store" {
+  lag = each(-1ms, 0s, 1m, 1m + 1ms)
+  (is_honest, at) = (0s <= lag <= 1m, morning + 1h)
+  expect is_honest == is_allowed(olive, at + lag, state => add_trips(edit state, "3", five_trips))
+  expect is_honest == is_allowed(mia, at + lag, state => {
+    add_inspection(edit state, "2", Inspection { ..wheel_failed, at })
+  })
+}
+
+test "an entry's end, and its vehicle's moves, are judged by the time that it's logged at" {
+  unfinished = Trips { ..five_trips, logged_at: five_trips.span.to - 1ms }
+  expect not is_allowed(olive, state => add_trips(edit state, "3", unfinished))
+
+  // The wheel was on car-2 until `morning`.
+  for logged_at in [morning - 1ms, morning] {
+    span = Span { from: morning - 1h, to: morning - 1m }
+    entry = Trips { ..five_trips, vehicle: "car-2", span, logged_at }
+    expect (logged_at == morning) == is_allowed(olive, now: morning, state => {
+      state.trips.put("3", entry)
+      recount(edit state, 5, if logged_at < wheel_failed.at { 5 } else { 0 })
+    })
+  }
+}
+
 test "only trips change a component's counts" {
   for person in [olive, mia, sue] {
     expect not is_allowed(person, state => recount(edit state, -5, 0))

@@ -111,3 +111,13 @@ test "trips are counted or refused by the same rules, however small the step bac
 test "that holds on both sides of a minute, where the store starts to follow the clock" {
   expect_the_same_rules(1m + 1ms * each(-3..=5))
 }
+
+test "small steps back that add up to over a minute are followed too" {
+  from_nine_o_clock(() => {
+    for _ in 0..4 {
+      move_clock(-50s)
+      _ = inspect("wheel-1", "passed")
+      expect faults("wheel-1") == "[]"
+    }
+  })
+}

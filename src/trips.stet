@@ -7,7 +7,7 @@ import ./access
 import ./counting
 import ./paging { Listing, PageQuery, listing }
 import ./state { database, Span, TripCount, Trips, Void }
-import ./times { past_time }
+import ./times { past_time, present }
 import ./voiding { VoidRequest, mark_void }
 
 pub fn add_routes(edit router: http.Router<Text>) {
@@ -41,7 +41,8 @@ fn log(caller: SignedIn<Text>, request: Request, vehicle_id: Str, new: NewTrips)
   database.write(request, caller, (state, tx) => {
     access.permit(tx, :log_cycles)
     _ = state.vehicle(vehicle_id)
-    span = span_of(new, tx.now)
+    now = present(tx)
+    span = span_of(new, now)
     if counting.move_during(state, vehicle_id, span) is some(at) {
       fail error.conflict(
         "a component was moved at {at}, so log the trips before and after that separately",
@@ -49,14 +50,14 @@ fn log(caller: SignedIn<Text>, request: Request, vehicle_id: Str, new: NewTrips)
       )
     }
 
-    if counting.move_after(state, vehicle_id, tx.now) is some(at) {
+    if counting.move_after(state, vehicle_id, now) is some(at) {
       fail error.conflict(
         "a move is dated {at}, which is in the future, so a mechanic has to correct its time first",
         code: "move_in_future",
       )
     }
 
-    trips = Trips { vehicle: vehicle_id, count: new.count, span, by: tx.user_id, logged_at: tx.now }
+    trips = Trips { vehicle: vehicle_id, count: new.count, span, by: tx.user_id, logged_at: now }
     if counting.fitted_throughout(state, trips).is_empty() {
       fail error.conflict(
         "nothing was fitted to that vehicle from {span.from} to {span.to}, so check the date, or have a mechanic record the moves first",
