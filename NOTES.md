@@ -1,12 +1,5 @@
 # Notes
 
-## Open questions
-
-- Should a component that's on a vehicle be retired, or a retired one be fitted? The ticket doesn't
-  say. A retired component has no faults, so either could put a failed wheel on an open ride,
-  against rules 2 and 5. For now both are refused (rule 13). The cost is that a retired component's
-  past can't be corrected to give it more time on a vehicle, so put its moves right first.
-
 ## Rules that must always hold
 
 1. Nobody but me can remove my lockout, not even a supervisor.

@@ -106,6 +106,8 @@ before sending it out. The list is empty if there's no ride to go by, or it has 
 
 Retire a scrapped component once a mechanic has taken it off its vehicle. Until then, that gets 409
 `still_fitted`. **Retiring can't be undone,** and doing it again gets 409 `already_retired`.
+**Put a component's moves right before retiring it,** since no move or correction can then give it
+more time on a vehicle.
 
 - A component's `retired` is null, or has the `reason`, `by` and `at`.
 - A retired component has no `faults`. Inspecting it, or moving it onto a vehicle, gets 409
