@@ -258,10 +258,12 @@ pub fn State.is_locked_out_by_another(self, ride_id: Str, person: Str) -> Bool {
       and held.mechanic != person
   }
 
-  @lockouts
-    .all_with_key(it => it.standing_on, ride_id)
-    .values()
-    .any(held => held.mechanic != person)
+  // These are read one at a time, since there may be no room for a copy of them all.
+  for row in @lockouts.all_with_key(it => it.standing_on, ride_id) {
+    if row.value().mechanic != person { return true }
+  }
+
+  false
 }
 
 // Whether any of the vehicle's entries that still count ended after `moment`.
