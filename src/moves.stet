@@ -66,7 +66,7 @@ fn check_and_add(edit state: State, component_id: Str, id: Str, move: Move, new:
     }
   }
 
-  // Only a correction can lose any of the time that a later move has its component in place for.
+  // A move that's dated later may well be right, so only a correction touches it.
   claim if not new.is_correction {
     every key: (Text, Text) {
       if (old state).moves.row(key) is some(other) and other.at > move.at {

@@ -5,8 +5,8 @@ import server/saved_state { Tx }
 // After the clock is set back by up to this much, `tx.now` stands still until it has caught up.
 const longest_standstill = 1m
 
-// What the clock reads during a change. Whatever is decided by the time has to go by this and not
-// by `tx.now`, as a clearance does, or a small step back would have rules of its own.
+// What the clock reads during a change. A clearance goes by the clock, so a write has to decide by
+// this and not by `tx.now`, or a small step back would have rules of its own.
 pub fn present(tx: Tx) -> Moment {
   claim may_be_present(result, tx)
 
