@@ -186,7 +186,7 @@ Proved of the functions that the routes call:
 - A move puts its component in the new place from its time on. It changes nothing before that time,
   even as a correction, and nothing for another component.
 - Only a correction overrides a move that's dated later than its own time.
-- A correction is accepted only if it wholly overrides one of its component's moves that still stood.
+- A correction is accepted only if it wholly overrides a move of its component that still stood.
 - A move could change which components made a vehicle's trips only if it names that vehicle, or the
   component has been on it since the move's time. Just those are picked for the check below.
 - A page of retired components has only retired ones, and a page of the rest has none.
