@@ -121,6 +121,10 @@ pub fn run_for_an_hour(vehicle: Str, count: Int) -> Text {
   "/vehicles/{vehicle}/cycles/{log_trips(vehicle, count, from).text_at("id")}"
 }
 
+pub fn void_as(by: TestClient, entry: Str) -> Reply {
+  by.post("{entry}/void", `{"reason":"a mistake"}`)
+}
+
 pub fn cycles(component: Str) -> Int { operator().get("/components/{component}").int_at("cycles") }
 
 pub fn cycles_since(component: Str) -> Int {
@@ -158,17 +162,26 @@ pub fn wrong_parts_json(items: [(Str, Str, Int, Int)]) -> Text {
   "[{objects.join(",")}]"
 }
 
+// Registers a component, fits it to the vehicle, and has it pass inspection.
+fn add_sound_component(id: Str, kind: Str, vehicle: Str) {
+  add_component(id, kind)
+  expect move(id, vehicle).status() == 201
+  _ = inspect(id, "passed")
+}
+
+// Each car has the wheel of its own number, which has just passed inspection.
+fn add_ride_with_cars(ride: Str, car_numbers: [Int]) {
+  add_ride(ride)
+  for n in car_numbers {
+    add_vehicle("car-{n}", ride)
+    add_sound_component("wheel-{n}", "wheel", "car-{n}")
+  }
+}
+
 // The ride "comet" has wheel-1 on car-1 and wheel-2 on car-2, which have just passed inspection.
 pub fn with_comet(scene: fn()) {
   with_server(() => {
-    add_ride("comet")
-    for n in 1..=2 {
-      add_vehicle("car-{n}", "comet")
-      add_component("wheel-{n}")
-      expect move("wheel-{n}", "car-{n}").status() == 201
-      _ = inspect("wheel-{n}", "passed")
-    }
-
+    add_ride_with_cars("comet", [1, 2])
     scene()
   })
 }
@@ -178,14 +191,9 @@ pub fn with_comet(scene: fn()) {
 pub fn with_three_rides(scene: fn()) {
   with_server(() => {
     set_clock(march(1, "08:00:00"))
-    for ride in ["comet", "meteor", "rocket"] { add_ride(ride) }
-    for (n, ride) in [(1, "comet"), (2, "comet"), (3, "meteor"), (4, "rocket")] {
-      add_vehicle("car-{n}", ride)
-      add_component("wheel-{n}")
-      expect move("wheel-{n}", "car-{n}").status() == 201
-      _ = inspect("wheel-{n}", "passed")
-    }
-
+    add_ride_with_cars("comet", [1, 2])
+    add_ride_with_cars("meteor", [3])
+    add_ride_with_cars("rocket", [4])
     scene()
   })
 }
@@ -197,23 +205,13 @@ pub fn with_complete_comet(scene: fn(Str)) {
   with_server(() => {
     for ride in ["comet", "meteor"] { add_ride(ride) }
     for n in 1..=2 {
-      add_vehicle("car-{n}", "comet")
-      for (id, kind) in [
-        ("wheel-{2 * n - 1}", "wheel"),
-        ("wheel-{2 * n}", "wheel"),
-        ("bar-{n}", "lap bar"),
-      ] {
-        add_component(id, kind)
-        expect move(id, "car-{n}").status() == 201
-        _ = inspect(id, "passed")
-      }
+      car = "car-{n}"
+      add_vehicle(car, "comet")
+      for wheel in [2 * n - 1, 2 * n] { add_sound_component("wheel-{wheel}", "wheel", car) }
+      add_sound_component("bar-{n}", "lap bar", car)
     }
 
     move_clock(24h)
     scene(set_requirements("comet", makers_manual))
   })
-}
-
-pub fn void_as(by: TestClient, entry: Str) -> Reply {
-  by.post("{entry}/void", `{"reason":"a mistake"}`)
 }
