@@ -1,7 +1,8 @@
 import server/scenarios { day, kill, move_clock, start }
 import ./park {
-  add_component, add_ride, clearance, correct_move, inspect, lock_out, log_trips, march, may_open,
-  mechanic, move, now, operator, other_mechanic, set_clock, with_comet, with_three_rides,
+  add_component, add_ride, clearance, correct_move, inspect, is_conflict, lock_out, log_trips,
+  march, may_open, mechanic, move, move_vehicle, now, operator, other_mechanic, set_clock, time_in,
+  with_comet, with_three_rides,
 }
 
 with scenarios
@@ -52,7 +53,7 @@ test "a failed component closes whichever ride it's on" {
   with_comet(() => {
     add_ride("meteor")
     _ = inspect("wheel-1", "failed")
-    expect mechanic().put("/vehicles/car-1/ride", `{"ride":"meteor"}`).status() == 200
+    move_vehicle("car-1", "meteor")
     expect may_open("comet") and not may_open("meteor")
 
     expect move("wheel-1", "car-2").status() == 201
@@ -70,7 +71,7 @@ test "a ride isn't cleared while a move in the future keeps its trips from being
     expect move("wheel-1", "car-2").status() == 201
     move_clock(1h - day * 3)
 
-    expect log_trips("car-2", 99, swap).text_at("error") == "move_in_future"
+    expect is_conflict(log_trips("car-2", 99, swap), "move_in_future")
     expect not may_open("comet")
   })
 }
@@ -79,7 +80,7 @@ test "a ride isn't cleared while a move in the future keeps its trips from being
 // returns the move's time.
 fn move_under_clock(reading: Moment, component: Str, vehicle: Text?) -> Moment {
   set_clock(reading)
-  at = json.decode<Moment>(move(component, vehicle).json_at("at"))
+  at = time_in(move(component, vehicle), "at")
   set_clock(march(1, "10:00:00"))
   at
 }
@@ -155,11 +156,11 @@ test "a move in the future is named beside other causes, and outlasts an inspect
 
 test "a move in the future goes with its vehicle, and closes nothing on no ride" {
   with_future_move(at => {
-    expect mechanic().put("/vehicles/car-1/ride", `{"ride":null}`).status() == 200
+    move_vehicle("car-1", none)
     expect_future_moves("comet", [])
     expect_future_moves("meteor", [("wheel-1", "car-3", at)])
 
-    expect mechanic().put("/vehicles/car-1/ride", `{"ride":"rocket"}`).status() == 200
+    move_vehicle("car-1", "rocket")
     expect_future_moves("rocket", [("wheel-1", "car-1", at)])
   })
 }

@@ -1,8 +1,8 @@
 import server/scenarios { day, kill, move_clock, start }
 import ./park {
   add_component, add_vehicle, clearance, correct_move, cycles, inspect, lock_out, may_open,
-  mechanic, move, move_vehicle, now, requirements_body, run_for_an_hour, set_requirements, operator,
-  with_complete_comet, wrong_parts_json,
+  mechanic, move, move_vehicle, now, operator, requirements_body, run_for_an_hour, set_requirements,
+  time_in, with_complete_comet, wrong_parts_json,
 }
 
 with scenarios
@@ -67,7 +67,7 @@ test "a wheel too many closes its ride, but refuses no move and no trips" {
 
 test "wrong parts are named in order beside other causes, and follow a correction" {
   with_complete_comet(_ => {
-    at = json.decode<Moment>(move("bar-1", "car-2").json_at("at"))
+    at = time_in(move("bar-1", "car-2"), "at")
     expect move("wheel-1", none).status() == 201
     _ = inspect("wheel-3", "failed")
     _ = lock_out(mechanic(), "comet")
@@ -140,7 +140,7 @@ test "the last requirements recorded replace the others whole, whatever the cloc
     for i, (id, days_ago) in [(third, 4), (second, 1), (first, 4)] {
       expect listed.text_at("items.{i}.id") == id and listed.text_at("items.{i}.by") == "sue"
       expect listed.text_at("items.{i}.reason") == "maker's manual"
-      age = now() - json.decode<Moment>(listed.json_at("items.{i}.at"))
+      age = now() - time_in(listed, "items.{i}.at")
       expect day * days_ago <= age < day * days_ago + 1m
     }
   })

@@ -1,9 +1,9 @@
 import tasks
 import server/scenarios { kill, move_clock, power_loss, set_disk_fault, start }
 import ./park {
-  add_component, add_ride, add_vehicle, clearance, correct_move, cycles, inspect, log_trips,
-  may_open, mechanic, move, move_vehicle, now, operator, requirements_body, run_for_an_hour,
-  set_requirements, supervisor, void_as, with_comet, with_server,
+  add_component, add_ride, add_vehicle, clearance, correct_move, cycles, inspect, is_conflict,
+  is_forbidden, log_trips, may_open, mechanic, move, move_vehicle, now, operator, requirements_body,
+  run_for_an_hour, set_requirements, supervisor, try_to_inspect, void_as, with_comet, with_server,
 }
 
 with scenarios
@@ -118,8 +118,7 @@ test "a component is retired once, and a retry gets the first reply" {
     retry = retrying.post(path, body)
     expect retry.status() == 200 and retry.body == first.body
 
-    again = park.retire("wheel-1", "worn")
-    expect again.status() == 409 and again.text_at("error") == "already_retired"
+    expect is_conflict(park.retire("wheel-1", "worn"), "already_retired")
     expect shown("wheel-1").body == first.body
   })
 }
@@ -129,8 +128,7 @@ test "retiring takes a supervisor, a known component and a reason" {
     path = "/components/wheel-1/retire"
     before = shown("wheel-1")
     for other in [mechanic(), operator()] {
-      refusal = other.post(path, `{"reason":"cracked hub"}`)
-      expect refusal.status() == 403 and refusal.text_at("error") == "wrong_role"
+      expect is_forbidden(other.post(path, `{"reason":"cracked hub"}`), "wrong_role")
     }
 
     expect supervisor().post(path, `{}`).status() == 400
@@ -146,8 +144,7 @@ test "a fitted component can't be retired, so retiring never clears a ride" {
     move_vehicle("car-2", none)
     for id in ["wheel-1", "wheel-2"] {
       before = shown(id)
-      refusal = park.retire(id)
-      expect refusal.status() == 409 and refusal.text_at("error") == "still_fitted"
+      expect is_conflict(park.retire(id), "still_fitted")
       expect shown(id).body == before.body
     }
 
@@ -164,13 +161,11 @@ test "a retired component keeps its history and its id, and gets no new inspecti
     history = [moves, inspections].map(path => operator().get(path).body)
     retired = park.retire("wheel-1")
     for outcome in ["passed", "failed"] {
-      refusal = mechanic().post(inspections, json.object().put("outcome", outcome).finish())
-      expect refusal.status() == 409 and refusal.text_at("error") == "retired"
+      expect is_conflict(try_to_inspect("wheel-1", outcome), "retired")
     }
 
     another = `{"id":"wheel-1","kind":"wheel","intervals":{"days":7,"cycles":100}}`
-    taken = supervisor().post("/components", another)
-    expect taken.status() == 409 and taken.text_at("error") == "id_taken"
+    expect is_conflict(supervisor().post("/components", another), "id_taken")
     expect [moves, inspections].map(path => operator().get(path).body) == history
     expect operator().get(moves).int_at("items.size") == 2 and shown("wheel-1").body == retired.body
   })
@@ -187,7 +182,7 @@ test "no move puts a retired component back on a vehicle, however it's dated" {
         move(id, "car-1", earlier),
         correct_move(id, "car-1", earlier),
       ] {
-        expect refusal.status() == 409 and refusal.text_at("error") == "retired"
+        expect is_conflict(refusal, "retired")
       }
 
       expect shown(id).body == retired.body

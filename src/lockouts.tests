@@ -1,8 +1,8 @@
 import tasks
 import server/scenarios { reload_config }
 import ./park {
-  add_ride, clearance, is_conflict, lock_out, may_open, mechanic, move_vehicle_as, operator,
-  other_mechanic, staff_file, supervisor, with_server, with_three_rides,
+  add_ride, clearance, is_conflict, is_forbidden, lock_out, may_open, mechanic, move_vehicle_as,
+  operator, other_mechanic, staff_file, supervisor, with_server, with_three_rides,
 }
 
 with scenarios
@@ -23,13 +23,12 @@ test "only the mechanic who placed a lockout removes it, and its record stays" {
     add_ride("comet")
     lockout = lock_out(mechanic(), "comet")
     for other in [other_mechanic(), supervisor(), operator()] {
-      refusal = other.delete(lockout)
-      expect refusal.status() == 403 and refusal.text_at("error") == "not_your_lockout"
+      expect is_forbidden(other.delete(lockout), "not_your_lockout")
     }
 
     expect operator().get("/rides/comet/lockouts").json_at("items.0.removed_at") == "null"
     expect mechanic().delete(lockout).status() == 204
-    expect mechanic().delete(lockout).text_at("error") == "already_removed"
+    expect is_conflict(mechanic().delete(lockout), "already_removed")
     expect operator().get("/rides/comet/lockouts").is_time_near("items.0.removed_at", 0s)
   })
 }
@@ -72,8 +71,7 @@ test "a mechanic's own lockout doesn't stop them moving a vehicle, and stays wit
       expect is_conflict(move_vehicle_as(by, "car-2", "meteor"), "locked_out")
     }
 
-    refusal = move_vehicle_as(operator(), "car-2", "meteor")
-    expect refusal.status() == 403 and refusal.text_at("error") == "wrong_role"
+    expect is_forbidden(move_vehicle_as(operator(), "car-2", "meteor"), "wrong_role")
 
     expect other_mechanic().delete(maxs).status() == 204
     expect move_vehicle_as(mechanic(), "car-2", "meteor").status() == 200

@@ -3,9 +3,9 @@
 import json { Json }
 import server/scenarios { kill, move_clock, start }
 import ./park {
-  add_ride, clearance, correct_move, inspect, lock_out, log_trips, mechanic, move, move_vehicle_as,
-  now, operator, person, requirements_body, retire, set_requirements, supervisor, void_as,
-  with_comet,
+  add_ride, clearance, correct_move, inspect, is_conflict, lock_out, log_trips, mechanic, move,
+  move_vehicle_as, now, operator, person, requirements_body, retire, set_requirements, supervisor,
+  time_in, try_to_inspect, void_as, with_comet,
 }
 
 type Number = Int where 1 <= it <= 2  // of a wheel or a car
@@ -186,20 +186,20 @@ fn Model.move_wheel(edit self, wheel: Int, car: Number?, given: Moment?, is_corr
   })
 
   if car is not none and @retired_wheels.has(wheel) {
-    expect reply.text_at("error") == "retired"
+    expect is_conflict(reply, "retired")
   } else if given is none and @place_of(wheel) == car {
-    expect reply.text_at("error") == "already_there"
+    expect is_conflict(reply, "already_there")
   } else if given is not none and not is_correction and @has_moved_since(wheel, at) {
-    expect reply.text_at("error") == "moved_since"
+    expect is_conflict(reply, "moved_since")
   } else if given is none and not is_correction and standing.any(moved => moved.at > at) {
-    expect reply.text_at("error") == "moved_since"
+    expect is_conflict(reply, "moved_since")
   } else if is_correction and not standing.any(moved => moved.at >= at) {
-    expect reply.text_at("error") == "nothing_to_correct"
+    expect is_conflict(reply, "nothing_to_correct")
   } else if is_too_late {
-    expect reply.text_at("error") == "trips_logged_since"
+    expect is_conflict(reply, "trips_logged_since")
   } else {
     expect reply.status() == 201
-    dated = json.decode<Moment>(reply.json_at("at"))
+    dated = time_in(reply, "at")
     expect at <= dated <= (given else now())
     @moves.push(Moved { wheel, car, at: dated })
   }
@@ -238,7 +238,7 @@ fn Model.take_step(edit self, step: Step) {
       reply = move_vehicle_as(person(by.name), "car-{car}", ride.map(each => copy each.name))
       was_on = @ride_of_car[car]
       if ride != was_on and @lockouts.any(held => held.ride == was_on and held.by != by) {
-        expect reply.text_at("error") == "locked_out"
+        expect is_conflict(reply, "locked_out")
       } else {
         expect reply.status() == 200
         @ride_of_car[car] = ride
@@ -251,11 +251,11 @@ fn Model.take_step(edit self, step: Step) {
       reply = log_trips("car-{car}", count, from, to)
       move_times = @moves_of_car(car).map(moved => moved.at)
       if move_times.any(at => from < at < to) {
-        expect reply.text_at("error") == "spans_move"
+        expect is_conflict(reply, "spans_move")
       } else if move_times.any(at => at > now()) {
-        expect reply.text_at("error") == "move_in_future"
+        expect is_conflict(reply, "move_in_future")
       } else if not [1, 2].any(wheel => @car_of(wheel, from) == car) {
-        expect reply.text_at("error") == "nothing_fitted"
+        expect is_conflict(reply, "nothing_fitted")
       } else {
         expect reply.status() == 201
         path = "/vehicles/car-{car}/cycles/{reply.text_at("id")}"
@@ -268,9 +268,8 @@ fn Model.take_step(edit self, step: Step) {
       _ = @trips.remove(pick)
     }
     :inspect_wheel(wheel, has_passed) if @retired_wheels.has(wheel) => {
-      body = json.object().put("outcome", if has_passed { "passed" } else { "failed" }).finish()
-      reply = mechanic().post("/components/wheel-{wheel}/inspections", body)
-      expect reply.text_at("error") == "retired"
+      reply = try_to_inspect("wheel-{wheel}", if has_passed { "passed" } else { "failed" })
+      expect is_conflict(reply, "retired")
     }
     :inspect_wheel(wheel, has_passed) => {
       path = inspect("wheel-{wheel}", if has_passed { "passed" } else { "failed" })
@@ -285,9 +284,9 @@ fn Model.take_step(edit self, step: Step) {
     :retire_wheel(wheel) => {
       reply = retire("wheel-{wheel}")
       if @retired_wheels.has(wheel) {
-        expect reply.text_at("error") == "already_retired"
+        expect is_conflict(reply, "already_retired")
       } else if @place_of(wheel) is not none {
-        expect reply.text_at("error") == "still_fitted"
+        expect is_conflict(reply, "still_fitted")
       } else {
         expect reply.status() == 200
         @retired_wheels.push(wheel)

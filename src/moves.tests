@@ -1,9 +1,9 @@
 import tasks
 import server/scenarios { wait }
 import ./park {
-  add_component, add_ride, add_vehicle, correct_move, cycles, inspect, is_conflict, is_refused_for,
-  log_trips, march, may_open, mechanic, move, now, operator, set_clock, supervisor, with_server,
-  with_three_rides,
+  add_component, add_ride, add_vehicle, correct_move, cycles, inspect, is_bad_request, is_conflict,
+  is_refused_for, log_trips, march, may_open, mechanic, move, now, operator, set_clock, supervisor,
+  time_in, with_server, with_three_rides,
 }
 
 with scenarios
@@ -39,8 +39,8 @@ test "a move that makes no sense is refused" {
     expect mechanic().post("/components/wheel-1/moves", `{}`).status() == 400
     expect move("wheel-2", "car-1").status() == 404
     expect move("wheel-1", "car-3").status() == 404
-    expect move("wheel-1", "car-1", at: now() + 1h).text_at("error") == "in_future"
-    expect move("wheel-1", none).text_at("error") == "already_there"
+    expect is_bad_request(move("wheel-1", "car-1", at: now() + 1h), "in_future")
+    expect is_conflict(move("wheel-1", none), "already_there")
   })
 }
 
@@ -104,7 +104,7 @@ test "a removal that's recorded late doesn't hide a failed wheel that was fitted
 
     late = move("wheel-1", none, at: taken_off)
     expect not may_open("comet") and place_of_wheel() == `"car-2"`
-    expect late.text_at("error") == "moved_since"
+    expect is_conflict(late, "moved_since")
   })
 }
 
@@ -112,7 +112,7 @@ test "a removal that's recorded late doesn't hide a failed wheel that was fitted
 fn with_slow_clock(scene: fn(Moment)) {
   with_three_rides(() => {
     set_clock(march(2, "10:00:00"))
-    fitted_at = json.decode<Moment>(move("wheel-1", "car-2").json_at("at"))
+    fitted_at = time_in(move("wheel-1", "car-2"), "at")
     set_clock(march(2, "09:00:00"))
     scene(fitted_at)
   })
@@ -195,8 +195,8 @@ test "no move reaches back into counted trips, by however little, and however lo
     // The wheel would keep trips that it never made, and the spare would miss some that it did.
     for to in ends {
       for at in [to - 1ms, to - 1ms * reach] {
-        expect move("wheel-1", none, at).text_at("error") == "trips_logged_since"
-        expect move("spare", "car-1", at).text_at("error") == "trips_logged_since"
+        expect is_conflict(move("wheel-1", none, at), "trips_logged_since")
+        expect is_conflict(move("spare", "car-1", at), "trips_logged_since")
       }
     }
 

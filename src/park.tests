@@ -35,9 +35,15 @@ pub fn march(day: Int, time_of_day: Str) -> Moment {
 
 pub fn set_clock(to: Moment) { move_clock(to - now()) }
 
-pub fn is_conflict(reply: Reply, code: Str) -> Bool {
-  reply.status() == 409 and reply.text_at("error") == code
+pub fn time_in(reply: Reply, path: Str) -> Moment { json.decode<Moment>(reply.json_at(path)) }
+
+fn is_error(reply: Reply, status: Int, code: Str) -> Bool {
+  reply.status() == status and reply.text_at("error") == code
 }
+
+pub fn is_bad_request(reply: Reply, code: Str) -> Bool { is_error(reply, 400, code) }
+pub fn is_forbidden(reply: Reply, code: Str) -> Bool { is_error(reply, 403, code) }
+pub fn is_conflict(reply: Reply, code: Str) -> Bool { is_error(reply, 409, code) }
 
 pub fn add_ride(id: Str) {
   body = json.object().put("id", id).put("name", "The {id}").finish()
@@ -97,11 +103,14 @@ pub fn correct_move(component: Str, vehicle: Text?, at: Moment?) -> Reply {
   mechanic().post("/components/{component}/moves", body)
 }
 
+pub fn try_to_inspect(component: Str, outcome: Str) -> Reply {
+  body = json.object().put("outcome", outcome).finish()
+  mechanic().post("/components/{component}/inspections", body)
+}
+
 // Returns the inspection's path.
 pub fn inspect(component: Str, outcome: Str) -> Text {
-  body = json.object().put("outcome", outcome).finish()
-  id = mechanic().post("/components/{component}/inspections", body).text_at("id")
-  "/components/{component}/inspections/{id}"
+  "/components/{component}/inspections/{try_to_inspect(component, outcome).text_at("id")}"
 }
 
 pub fn faults(component: Str) -> Text {

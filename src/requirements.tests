@@ -1,8 +1,8 @@
 import tasks
 import server/scenarios { day, kill, move_clock, power_loss, set_disk_fault, start }
 import ./park {
-  add_ride, clearance, makers_manual, mechanic, now, operator, requirements_body, set_requirements,
-  supervisor, with_comet,
+  add_ride, clearance, is_forbidden, makers_manual, mechanic, now, operator, requirements_body,
+  set_requirements, supervisor, with_comet,
 }
 
 with scenarios
@@ -56,8 +56,7 @@ test "the wrong role, an unknown ride and an invalid body record nothing" {
   with_comet(() => {
     id = set_requirements("comet", makers_manual)
     for by in [mechanic(), operator()] {
-      reply = by.post(path, makers_manual)
-      expect reply.status() == 403 and reply.text_at("error") == "wrong_role"
+      expect is_forbidden(by.post(path, makers_manual), "wrong_role")
     }
 
     expect supervisor().post("/rides/nope/requirements", makers_manual).status() == 404

@@ -1,5 +1,5 @@
 import server/scenarios { kill, start }
-import ./park { add_ride, mechanic, operator, supervisor, with_server }
+import ./park { add_ride, is_conflict, mechanic, operator, supervisor, with_server }
 
 with scenarios
 
@@ -9,7 +9,7 @@ test "a supervisor registers a ride once, and it outlasts a crash" {
     expect operator().post("/rides", comet).status() == 403
     expect mechanic().post("/rides", comet).status() == 403
     expect supervisor().post("/rides", comet).status() == 201
-    expect supervisor().post("/rides", comet).text_at("error") == "id_taken"
+    expect is_conflict(supervisor().post("/rides", comet), "id_taken")
 
     kill()
     start([])

@@ -1,9 +1,9 @@
 // What a write takes for the present, after the clock is set back by a little.
-import json
 import server/scenarios { Reply, move_clock }
 import ./park {
-  clearance, correct_move, cycles, cycles_since, faults, inspect, is_conflict, is_refused_for,
-  log_trips, march, may_open, move, now, operator, set_clock, supervisor, void_as, with_three_rides,
+  clearance, correct_move, cycles, cycles_since, faults, inspect, is_bad_request, is_conflict,
+  is_refused_for, log_trips, march, may_open, move, operator, set_clock, supervisor, time_in,
+  void_as, with_three_rides,
 }
 
 with scenarios
@@ -86,7 +86,7 @@ fn expect_the_same_rules(step: Duration) {
     _ = inspect("wheel-3", "passed")
     inspected_at = time_in(operator().get("/components/wheel-3"), "last_inspection.at")
     set_clock(inspected_at - step)
-    expect log_trips("car-3", 1, opening, inspected_at).text_at("error") == "in_future"
+    expect is_bad_request(log_trips("car-3", 1, opening, inspected_at), "in_future")
     set_clock(inspected_at - step)
     expect time_in(log_trips("car-3", 1, opening), "to") < inspected_at
     expect cycles_since("wheel-3") == 1
@@ -99,8 +99,6 @@ fn expect_the_same_rules(step: Duration) {
     }
   })
 }
-
-fn time_in(reply: Reply, path: Str) -> Moment { json.decode<Moment>(reply.json_at(path)) }
 
 type StepInMs = Int where 3 <= it <= 120_000
 

@@ -1,8 +1,8 @@
 import server/scenarios { day, move_clock }
 import ./park {
-  add_component, correct_move, cycles, cycles_since, faults, inspect, is_conflict, lock_out,
-  log_trips, march, may_open, mechanic, move, now, operator, run_for_an_hour, set_clock, supervisor,
-  void_as, with_comet, with_three_rides,
+  add_component, correct_move, cycles, cycles_since, faults, inspect, is_bad_request, is_conflict,
+  lock_out, log_trips, march, may_open, mechanic, move, now, operator, run_for_an_hour, set_clock,
+  supervisor, time_in, void_as, with_comet, with_three_rides,
 }
 
 with scenarios
@@ -23,8 +23,8 @@ test "only an operator logs cycles, for a time that has passed" {
     expect operator().post("/vehicles/car-1/cycles", `{"count":5}`).status() == 400
     expect log_trips("car-3", 5, start).status() == 404
     for count in [0, -5, 1_000_001] { expect log_trips("car-1", count, start).status() == 400 }
-    expect log_trips("car-1", 5, start, start).text_at("error") == "bad_span"
-    expect log_trips("car-1", 5, start, start + 2h).text_at("error") == "in_future"
+    expect is_bad_request(log_trips("car-1", 5, start, start), "bad_span")
+    expect is_bad_request(log_trips("car-1", 5, start, start + 2h), "in_future")
     expect cycles("wheel-1") == 0
 
     _ = lock_out(mechanic(), "comet")
@@ -63,7 +63,7 @@ test "trips that are logged after a swap go to the components that made them" {
     expect move("wheel-1", "car-2", swap).status() == 201
     expect move("wheel-2", "car-1", swap).status() == 201
 
-    expect log_trips("car-1", 50, opening).text_at("error") == "spans_move"
+    expect is_conflict(log_trips("car-1", 50, opening), "spans_move")
     expect log_trips("car-1", 30, opening, swap).status() == 201
     expect log_trips("car-1", 20, swap).status() == 201
     expect cycles("wheel-1") == 30 and cycles("wheel-2") == 20
@@ -107,8 +107,8 @@ test "a move can't be backdated into trips that have been counted" {
   with_comet(() => {
     opening = now()
     _ = run_for_an_hour("car-1", 10)
-    expect move("wheel-1", none, opening).text_at("error") == "trips_logged_since"
-    expect move("wheel-2", "car-1", opening).text_at("error") == "trips_logged_since"
+    expect is_conflict(move("wheel-1", none, opening), "trips_logged_since")
+    expect is_conflict(move("wheel-2", "car-1", opening), "trips_logged_since")
     expect move("wheel-2", none, opening).status() == 201
   })
 }
@@ -118,8 +118,7 @@ test "a move can't reach back into an entry by even a millisecond" {
     set_clock(march(2, "09:00:00"))
     expect log_trips("car-1", 60, march(1, "09:00:00"), march(1, "17:00:00")).status() == 201
 
-    refusal = move("wheel-1", none, march(1, "16:59:59.999"))
-    expect refusal.status() == 409 and refusal.text_at("error") == "trips_logged_since"
+    expect is_conflict(move("wheel-1", none, march(1, "16:59:59.999")), "trips_logged_since")
     expect move("wheel-1", none, march(1, "17:00:00.000")).status() == 201
     expect cycles("wheel-1") == 60
   })
@@ -130,8 +129,7 @@ test "a move can't reach back into the last day of an entry that covers several"
     set_clock(march(5, "09:00:00"))
     expect log_trips("car-2", 90, march(1, "09:00:00"), march(4, "17:00:00")).status() == 201
 
-    refusal = move("wheel-2", none, march(4, "12:00:00"))
-    expect refusal.status() == 409 and refusal.text_at("error") == "trips_logged_since"
+    expect is_conflict(move("wheel-2", none, march(4, "12:00:00")), "trips_logged_since")
     expect operator().get("/components/wheel-2").text_at("vehicle") == "car-2"
   })
 }
@@ -163,10 +161,10 @@ test "a late move isn't refused for trips on a vehicle that the component had al
   with_comet(() => {
     fit_lap_bar("car-1")
     _ = run_for_an_hour("car-1", 10)
-    left_at = json.decode<Moment>(move("wheel-1", none).json_at("at"))
+    left_at = time_in(move("wheel-1", none), "at")
     _ = run_for_an_hour("car-1", 20)
 
-    expect correct_move("wheel-1", "car-2", left_at - 1ms).text_at("error") == "trips_logged_since"
+    expect is_conflict(correct_move("wheel-1", "car-2", left_at - 1ms), "trips_logged_since")
     expect move("wheel-1", "car-2", left_at + each(0s, 30m)).status() == 201
     expect cycles("wheel-1") == 10
   })
@@ -180,7 +178,7 @@ test "a late move is refused for trips on a vehicle that the component was only 
     entry = run_for_an_hour("car-2", 10)
     expect move("wheel-1", none).status() == 201
 
-    expect correct_move("wheel-1", "car-1", opening).text_at("error") == "trips_logged_since"
+    expect is_conflict(correct_move("wheel-1", "car-1", opening), "trips_logged_since")
     expect void_as(supervisor(), entry).status() == 200
     expect correct_move("wheel-1", "car-1", opening).status() == 201
   })
@@ -197,7 +195,7 @@ test "a move under a clock that ran fast doesn't let a component miss its trips"
 
     // Going by the recorded times, the wheel wouldn't gain car-2's trips until then.
     for car in ["car-1", "car-2"] {
-      expect log_trips(car, 100, swap).text_at("error") == "move_in_future"
+      expect is_conflict(log_trips(car, 100, swap), "move_in_future")
     }
 
     expect correct_move("wheel-1", "car-2", swap).status() == 201

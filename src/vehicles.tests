@@ -1,7 +1,8 @@
 import server/scenarios
 import ./park {
-  add_ride, add_vehicle, inspect, mechanic, move_vehicle, operator, requirements_body,
-  set_requirements, supervisor, with_complete_comet, with_server, wrong_parts_json,
+  add_ride, add_vehicle, inspect, is_conflict, mechanic, move_vehicle, move_vehicle_as, operator,
+  requirements_body, set_requirements, supervisor, with_complete_comet, with_server,
+  wrong_parts_json,
 }
 
 with scenarios
@@ -13,7 +14,7 @@ test "a supervisor registers a vehicle once, on a ride that exists" {
     add_ride("comet")
     expect mechanic().post("/vehicles", car).status() == 403
     expect supervisor().post("/vehicles", car).status() == 201
-    expect supervisor().post("/vehicles", car).text_at("error") == "id_taken"
+    expect is_conflict(supervisor().post("/vehicles", car), "id_taken")
     expect operator().get("/vehicles").json_at("items") == "[{car}]"
   })
 }
@@ -22,16 +23,15 @@ test "a mechanic moves a vehicle to another ride, or to none" {
   with_server(() => {
     for ride in ["comet", "meteor"] { add_ride(ride) }
     add_vehicle("car-1", "comet")
-    path = "/vehicles/car-1/ride"
-    expect supervisor().put(path, `{"ride":null}`).status() == 403
-    expect mechanic().put(path, `{}`).status() == 400
-    expect mechanic().put(path, `{"ride":"moon"}`).status() == 404
-    expect mechanic().put("/vehicles/car-2/ride", `{"ride":"meteor"}`).status() == 404
+    expect move_vehicle_as(supervisor(), "car-1", none).status() == 403
+    expect mechanic().put("/vehicles/car-1/ride", `{}`).status() == 400
+    expect move_vehicle_as(mechanic(), "car-1", "moon").status() == 404
+    expect move_vehicle_as(mechanic(), "car-2", "meteor").status() == 404
 
-    for ride in [`"meteor"`, "null"] {
-      expect mechanic().put(path, "\{\"ride\":{ride}}").status() == 200
-      expect operator().get("/vehicles").json_at("items.0.ride") == ride
-    }
+    move_vehicle("car-1", "meteor")
+    expect operator().get("/vehicles").json_at("items.0.ride") == `"meteor"`
+    move_vehicle("car-1", none)
+    expect operator().get("/vehicles").json_at("items.0.ride") == "null"
   })
 }
 

@@ -1,7 +1,7 @@
 import server/scenarios { move_clock }
 import ./park {
-  cycles, cycles_since, faults, inspect, log_trips, may_open, mechanic, move, now, operator,
-  run_for_an_hour, supervisor, void_as, with_comet,
+  cycles, cycles_since, faults, inspect, is_conflict, log_trips, may_open, mechanic, move, now,
+  operator, run_for_an_hour, supervisor, void_as, with_comet,
 }
 
 with scenarios
@@ -17,7 +17,7 @@ test "a supervisor voids mistaken trips once, wherever their components have gon
     for other in [operator(), mechanic()] { expect void_as(other, typo).status() == 403 }
     expect void_as(supervisor(), typo.replace("car-1", "car-2")).status() == 404
     expect void_as(supervisor(), typo).status() == 200
-    expect void_as(supervisor(), typo).text_at("error") == "already_void"
+    expect is_conflict(void_as(supervisor(), typo), "already_void")
     expect cycles("wheel-1") == 10 and cycles("wheel-2") == 0 and may_open("comet")
     expect operator().get("/vehicles/car-1/cycles").text_at("items.0.void.by") == "sue"
   })
@@ -63,7 +63,7 @@ test "voiding an inspection never clears a component" {
     failure = inspect("wheel-1", "failed")
     expect void_as(supervisor(), failure).status() == 403
     expect void_as(mechanic(), failure).status() == 200
-    expect void_as(mechanic(), failure).text_at("error") == "already_void"
+    expect is_conflict(void_as(mechanic(), failure), "already_void")
     expect faults("wheel-1") == `["not_inspected"]`
 
     (earlier, last) = (inspect("wheel-1", "passed"), inspect("wheel-1", "passed"))
