@@ -1,8 +1,8 @@
 import server/scenarios { day, kill, move_clock, start }
 import ./park {
-  add_component, add_ride, clearance, correct_move, inspect, is_conflict, lock_out, log_trips,
-  march, may_open, mechanic, move, move_vehicle, now, operator, other_mechanic, set_clock, time_in,
-  with_comet, with_three_rides,
+  add_component, add_ride, clearance, correct_move, expect_causes, expect_cleared, inspect,
+  is_conflict, lock_out, log_trips, march, may_open, mechanic, move, move_vehicle, now, operator,
+  other_mechanic, set_clock, time_in, with_comet, with_three_rides,
 }
 
 with scenarios
@@ -90,22 +90,6 @@ fn with_future_move(scene: fn(Moment)) {
   with_three_rides(() => scene(move_under_clock(march(4, "09:00:00"), "wheel-1", "car-3")))
 }
 
-fn as_json(moves: [(Str, Str, Moment)]) -> Text {
-  items = moves.map(((component, vehicle, at)) => {
-    json.object().put("component", component).put("vehicle", vehicle).put("at", at).finish()
-  })
-
-  "[{items.join(",")}]"
-}
-
-// Expects these to be the ride's only causes, so that it may open just if there are none.
-fn expect_future_moves(ride: Str, moves: [(Str, Str, Moment)]) {
-  answer = clearance(ride)
-  expect answer.json_at("future_moves") == as_json(moves)
-  expect answer.json_at("lockouts") == "[]" and answer.json_at("faulty_components") == "[]"
-  expect answer.json_at("may_open") == "{moves.is_empty()}"
-}
-
 test "a move in the future closes the rides at both of its ends, even after a restart" {
   with_future_move(at => {
     if each(false, true) {
@@ -113,25 +97,20 @@ test "a move in the future closes the rides at both of its ends, even after a re
       start([])
     }
 
-    expect_future_moves("comet", [("wheel-1", "car-1", at)])
-    expect_future_moves("meteor", [("wheel-1", "car-3", at)])
-    expect_future_moves("rocket", [])
+    expect_causes("comet", future_moves: [("wheel-1", "car-1", at)])
+    expect_causes("meteor", future_moves: [("wheel-1", "car-3", at)])
+    expect_cleared("rocket")
   })
 }
 
 test "correcting a move in the future clears its rides, and lets their trips be counted" {
   with_future_move(_ => {
     expect correct_move("wheel-1", "car-3", march(1, "09:00:00")).status() == 201
-    for ride in ["comet", "meteor", "rocket"] { expect_future_moves(ride, []) }
+    for ride in ["comet", "meteor", "rocket"] { expect_cleared(ride) }
 
     expect log_trips("car-3", 100, march(1, "09:00:00"), march(1, "10:00:00")).status() == 201
-    refusal = clearance("meteor")
-    expect refusal.json_at("may_open") == "false" and refusal.json_at("future_moves") == "[]"
-    expect refusal.int_at("faulty_components.size") == 2
-    for i, wheel in ["wheel-1", "wheel-3"] {
-      expect refusal.text_at("faulty_components.{i}.id") == wheel
-      expect refusal.json_at("faulty_components.{i}.faults") == `["overdue_by_cycles"]`
-    }
+    overdue = [("wheel-1", "overdue_by_cycles"), ("wheel-3", "overdue_by_cycles")]
+    expect_causes("meteor", faults: overdue)
   })
 }
 
@@ -141,27 +120,30 @@ test "a move in the future is named beside other causes, and outlasts an inspect
     _ = inspect("wheel-2", "failed")
     _ = lock_out(mechanic(), "comet")
 
-    refusal = clearance("comet")
-    expect refusal.json_at("may_open") == "false" and refusal.int_at("lockouts.size") == 1
-    expect refusal.json_at("faulty_components")
+    expect_causes(
+      "comet",
+      lockouts: ["mia"],
+      faults: [("wheel-2", "failed_inspection")],
+      future_moves: [("wheel-1", "car-1", at)],
+    )
+    expect clearance("comet").json_at("faulty_components")
       == `[{"id":"wheel-2","kind":"wheel","vehicle":"car-2","faults":["failed_inspection"]}]`
-    expect refusal.json_at("future_moves") == as_json([("wheel-1", "car-1", at)])
 
     set_clock(at - 50ms)  // A request takes a few milliseconds to arrive.
-    expect_future_moves("meteor", [("wheel-1", "car-3", at)])
+    expect_causes("meteor", future_moves: [("wheel-1", "car-3", at)])
     set_clock(at)
-    expect_future_moves("meteor", [])
+    expect_cleared("meteor")
   })
 }
 
 test "a move in the future goes with its vehicle, and closes nothing on no ride" {
   with_future_move(at => {
     move_vehicle("car-1", none)
-    expect_future_moves("comet", [])
-    expect_future_moves("meteor", [("wheel-1", "car-3", at)])
+    expect_cleared("comet")
+    expect_causes("meteor", future_moves: [("wheel-1", "car-3", at)])
 
     move_vehicle("car-1", "rocket")
-    expect_future_moves("rocket", [("wheel-1", "car-1", at)])
+    expect_causes("rocket", future_moves: [("wheel-1", "car-1", at)])
   })
 }
 
@@ -169,7 +151,7 @@ test "a component that goes onto a vehicle and comes off it in the future is nam
   with_three_rides(() => {
     on = move_under_clock(march(4, "09:00:00"), "wheel-1", "car-2")
     off = move_under_clock(march(4, "10:00:00"), "wheel-1", none)
-    expect_future_moves("comet", [
+    expect_causes("comet", future_moves: [
       ("wheel-1", "car-1", on),
       ("wheel-1", "car-2", on),
       ("wheel-1", "car-2", off),
@@ -186,7 +168,7 @@ test "future moves are named once each, by vehicle, then component, then time" {
     set_clock(march(4, "11:00:00"))
     expect correct_move("wheel-1", "car-1", second).status() == 201
     set_clock(march(1, "10:00:00"))
-    expect_future_moves("comet", [
+    expect_causes("comet", future_moves: [
       ("wheel-1", "car-1", second),
       ("wheel-2", "car-1", first),
       ("wheel-2", "car-2", first),

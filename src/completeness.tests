@@ -1,52 +1,31 @@
 import server/scenarios { day, kill, move_clock, start }
 import ./park {
-  add_component, add_vehicle, clearance, correct_move, cycles, inspect, lock_out, may_open,
-  mechanic, move, move_vehicle, now, operator, requirements_body, run_for_an_hour, set_requirements,
-  time_in, with_complete_comet, wrong_parts_json,
+  add_component, add_vehicle, clearance, correct_move, cycles, expect_causes, expect_cleared,
+  inspect, lock_out, may_open, mechanic, move, move_vehicle, now, operator, requirements_body,
+  run_for_an_hour, set_requirements, time_in, with_complete_comet,
 }
 
 with scenarios
 
-// Expects these to be the ride's only causes, so that it may open just if there are none.
-fn expect_causes(ride: Str, parts: [(Str, Str, Int, Int)], vehicle_count: Str = "null") {
-  answer = clearance(ride)
-  expect answer.json_at("wrong_parts") == wrong_parts_json(parts)
-  expect answer.json_at("wrong_vehicle_count") == vehicle_count
-  for other in ["lockouts", "faulty_components", "future_moves"] {
-    expect answer.json_at(other) == "[]"
-  }
-
-  expect answer.json_at("may_open") == "{parts.is_empty() and vehicle_count == "null"}"
-}
-
-fn expect_only_fault(component: Str, fault: Str) {
-  answer = clearance("comet")
-  expect answer.json_at("may_open") == "false" and answer.int_at("faulty_components.size") == 1
-  expect answer.text_at("faulty_components.0.id") == component
-  expect answer.json_at("faulty_components.0.faults") == "[\"{fault}\"]"
-  expect answer.json_at("wrong_vehicle_count") == "null"
-  for other in ["lockouts", "future_moves", "wrong_parts"] { expect answer.json_at(other) == "[]" }
-}
-
 test "a failed wheel closes its ride until it's replaced by one that has passed" {
   with_complete_comet(id => {
-    expect_causes("comet", [])
-    expect_causes("meteor", [])
+    expect_cleared("comet")
+    expect_cleared("meteor")
     expect clearance("comet").text_at("requirements") == id
     expect clearance("meteor").json_at("requirements") == "null"
 
     _ = inspect("wheel-1", "failed")
-    expect_only_fault("wheel-1", "failed_inspection")
+    expect_causes("comet", faults: [("wheel-1", "failed_inspection")])
 
     expect move("wheel-1", none).status() == 201
-    expect_causes("comet", [("car-1", "wheel", 2, 1)])
+    expect_causes("comet", wrong_parts: [("car-1", "wheel", 2, 1)])
 
     add_component("wheel-5", " Wheel")
     expect move("wheel-5", "car-1").status() == 201
-    expect_only_fault("wheel-5", "not_inspected")
+    expect_causes("comet", faults: [("wheel-5", "not_inspected")])
 
     _ = inspect("wheel-5", "passed")
-    expect_causes("comet", [])
+    expect_cleared("comet")
   })
 }
 
@@ -55,13 +34,13 @@ test "a wheel too many closes its ride, but refuses no move and no trips" {
     add_component("wheel-5")
     _ = inspect("wheel-5", "passed")
     expect move("wheel-5", "car-1").status() == 201
-    expect_causes("comet", [("car-1", "wheel", 2, 3)])
+    expect_causes("comet", wrong_parts: [("car-1", "wheel", 2, 3)])
 
     _ = run_for_an_hour("car-1", 10)
     for id in ["wheel-1", "wheel-2", "wheel-5", "bar-1"] { expect cycles(id) == 10 }
 
     expect move("wheel-1", none).status() == 201
-    expect_causes("comet", [])
+    expect_cleared("comet")
   })
 }
 
@@ -76,15 +55,14 @@ test "wrong parts are named in order beside other causes, and follow a correctio
       start([])
     }
 
-    refusal = clearance("comet")
-    expect refusal.json_at("may_open") == "false" and refusal.int_at("lockouts.size") == 1
-    expect refusal.json_at("faulty_components")
-      == `[{"id":"wheel-3","kind":"wheel","vehicle":"car-2","faults":["failed_inspection"]}]`
+    failed = [("wheel-3", "failed_inspection")]
     wrong = [("car-1", "wheel", 2, 1), ("car-1", "lap bar", 1, 0), ("car-2", "lap bar", 1, 2)]
-    expect refusal.json_at("wrong_parts") == wrong_parts_json(wrong)
+    expect_causes("comet", lockouts: ["mia"], faults: failed, wrong_parts: wrong)
+    expect clearance("comet").json_at("faulty_components")
+      == `[{"id":"wheel-3","kind":"wheel","vehicle":"car-2","faults":["failed_inspection"]}]`
 
     expect correct_move("bar-1", "car-1", at).status() == 201
-    expect clearance("comet").json_at("wrong_parts") == wrong_parts_json(wrong[..1])
+    expect_causes("comet", lockouts: ["mia"], faults: failed, wrong_parts: wrong[..1])
   })
 }
 
@@ -92,7 +70,7 @@ test "too few or too many vehicles close a ride, and an incomplete one still cou
   with_complete_comet(_ => {
     move_vehicle("car-2", none)
     expect move("wheel-3", none).status() == 201
-    expect_causes("comet", [], `{"min":2,"max":3,"actual":1}`)
+    expect_causes("comet", wrong_vehicle_count: `{"min":2,"max":3,"actual":1}`)
 
     move_vehicle("car-2", "comet")
     expect move("wheel-3", "car-2").status() == 201
@@ -103,20 +81,24 @@ test "too few or too many vehicles close a ride, and an incomplete one still cou
       ("car-4", "wheel", 2, 0),
       ("car-4", "lap bar", 1, 0),
     ]
-    expect_causes("comet", missing[..2])
+    expect_causes("comet", wrong_parts: missing[..2])
 
     add_vehicle("car-4", "comet")
-    expect_causes("comet", missing, `{"min":2,"max":3,"actual":4}`)
+    expect_causes(
+      "comet",
+      wrong_vehicle_count: `{"min":2,"max":3,"actual":4}`,
+      wrong_parts: missing,
+    )
   })
 }
 
 test "a vehicle is judged by the ride that it's now on" {
   with_complete_comet(_ => {
     _ = set_requirements("meteor", requirements_body(1, 1, [("WHEEL", 4)]))
-    expect_causes("meteor", [], `{"min":1,"max":1,"actual":0}`)
+    expect_causes("meteor", wrong_vehicle_count: `{"min":1,"max":1,"actual":0}`)
 
     move_vehicle("car-1", "meteor")
-    expect_causes("meteor", [("car-1", "WHEEL", 4, 2)])
+    expect_causes("meteor", wrong_parts: [("car-1", "WHEEL", 4, 2)])
   })
 }
 
@@ -125,7 +107,7 @@ test "the last requirements recorded replace the others whole, whatever the cloc
     move_clock(day * 3)
     second = set_requirements("comet", requirements_body(2, 3, [("wheel", 3)]))
     move_clock(day * -3)
-    expect_causes("comet", [("car-1", "wheel", 3, 2), ("car-2", "wheel", 3, 2)])
+    expect_causes("comet", wrong_parts: [("car-1", "wheel", 3, 2), ("car-2", "wheel", 3, 2)])
 
     third = set_requirements("comet", requirements_body(2, 3, [("lap bar", 1)]))
     expect may_open("comet") and clearance("comet").text_at("requirements") == third
@@ -151,10 +133,10 @@ test "a kind that isn't listed may be fitted in any number, and has to be fit to
     for id in ["horn-1", "horn-2"] {
       add_component(id, "horn")
       expect move(id, "car-1").status() == 201
-      expect_only_fault(id, "not_inspected")
+      expect_causes("comet", faults: [(id, "not_inspected")])
 
       _ = inspect(id, "passed")
-      expect_causes("comet", [])
+      expect_cleared("comet")
     }
   })
 }

@@ -1,9 +1,9 @@
 import tasks
 import server/scenarios { wait }
 import ./park {
-  add_component, add_ride, add_vehicle, correct_move, cycles, inspect, is_bad_request, is_conflict,
-  is_refused_for, log_trips, march, may_open, mechanic, move, now, operator, set_clock, supervisor,
-  time_in, with_server, with_three_rides,
+  add_component, add_ride, add_vehicle, correct_move, cycles, expect_causes, inspect,
+  is_bad_request, is_conflict, log_trips, march, may_open, mechanic, move, now, operator, set_clock,
+  supervisor, time_in, with_server, with_three_rides,
 }
 
 with scenarios
@@ -76,7 +76,8 @@ test "a correction that's later than every move is refused, and two steps make a
     expect correct_move("wheel-1", "car-1", mistaken).status() == 201
     expect move("wheel-1", "car-2", really).status() == 201
     expect log_trips("car-1", 100, march(2, "10:00:00"), march(2, "13:00:00")).status() == 201
-    expect cycles("wheel-1") == 100 and is_refused_for("comet", "wheel-1", "overdue_by_cycles")
+    expect cycles("wheel-1") == 100
+    expect_causes("comet", faults: [("wheel-1", "overdue_by_cycles")])
   })
 }
 
@@ -126,7 +127,8 @@ test "under a slow clock, a move with no time doesn't wipe out one that's dated 
     set_clock(march(2, "13:00:00"))
     expect move("wheel-1", "car-3", march(2, "12:00:00")).status() == 201
     expect log_trips("car-2", 100, fitted_at, march(2, "12:00:00")).status() == 201
-    expect cycles("wheel-1") == 100 and is_refused_for("meteor", "wheel-1", "overdue_by_cycles")
+    expect cycles("wheel-1") == 100
+    expect_causes("meteor", faults: [("wheel-1", "overdue_by_cycles")])
   })
 }
 

@@ -149,12 +149,46 @@ pub fn lock_out(by: TestClient, ride: Str) -> Text {
 pub fn clearance(ride: Str) -> Reply { operator().get("/rides/{ride}/clearance") }
 pub fn may_open(ride: Str) -> Bool { clearance(ride).json_at("may_open") == "true" }
 
-// Whether the ride is refused, and the component that it names first has just that fault.
-pub fn is_refused_for(ride: Str, component: Str, fault: Str) -> Bool {
+// Expects these to be the ride's only causes, in this order, so that it may open just if there are
+// none.
+pub fn expect_causes(
+  ride: Str,
+  lockouts: [Str] = [],                     // each one's mechanic
+  faults: [(Str, Str)] = [],                // a component and its only fault
+  future_moves: [(Str, Str, Moment)] = [],  // a component, a vehicle and a time
+  wrong_vehicle_count: Str = "null",        // as JSON
+  wrong_parts: [(Str, Str, Int, Int)] = [],
+) {
   answer = clearance(ride)
-  answer.json_at("may_open") == "false"
-    and answer.text_at("faulty_components.0.id") == component
-    and answer.json_at("faulty_components.0.faults") == "[{json.quote(fault)}]"
+  expect answer.int_at("lockouts.size") == lockouts.size
+  for i, name in lockouts { expect answer.text_at("lockouts.{i}.mechanic") == name }
+
+  expect answer.int_at("faulty_components.size") == faults.size
+  for i, (component, fault) in faults {
+    expect answer.text_at("faulty_components.{i}.id") == component
+    expect answer.json_at("faulty_components.{i}.faults") == "[{json.quote(fault)}]"
+  }
+
+  expect answer.json_at("future_moves") == future_moves_json(future_moves)
+  expect answer.json_at("wrong_vehicle_count") == wrong_vehicle_count
+  expect answer.json_at("wrong_parts") == wrong_parts_json(wrong_parts)
+
+  has_no_cause = lockouts.is_empty()
+    and faults.is_empty()
+    and future_moves.is_empty()
+    and wrong_vehicle_count == "null"
+    and wrong_parts.is_empty()
+  expect answer.json_at("may_open") == "{has_no_cause}"
+}
+
+pub fn expect_cleared(ride: Str) { expect_causes(ride) }
+
+fn future_moves_json(moves: [(Str, Str, Moment)]) -> Text {
+  objects = moves.map(((component, vehicle, at)) => {
+    json.object().put("component", component).put("vehicle", vehicle).put("at", at).finish()
+  })
+
+  "[{objects.join(",")}]"
 }
 
 // Each item is a vehicle, a kind, the count that's required and the count that's fitted.

@@ -1,9 +1,9 @@
 // What a write takes for the present, after the clock is set back by a little.
 import server/scenarios { Reply, move_clock }
 import ./park {
-  clearance, correct_move, cycles, cycles_since, faults, inspect, is_bad_request, is_conflict,
-  is_refused_for, log_trips, march, may_open, move, operator, set_clock, supervisor, time_in,
-  void_as, with_three_rides,
+  correct_move, cycles, cycles_since, expect_causes, faults, inspect, is_bad_request, is_conflict,
+  log_trips, march, may_open, move, operator, set_clock, supervisor, time_in, void_as,
+  with_three_rides,
 }
 
 with scenarios
@@ -30,7 +30,7 @@ test "a trip that's logged while the clock is just behind an inspection counts t
     set_clock(march(2, "18:00:00"))
     expect log_trips("car-1", 99, march(2, "10:00:00"), march(2, "17:00:00")).status() == 201
     expect cycles("wheel-1") == 100 and cycles_since("wheel-1") == 100
-    expect is_refused_for("comet", "wheel-1", "overdue_by_cycles")
+    expect_causes("comet", faults: [("wheel-1", "overdue_by_cycles")])
 
     expect void_as(supervisor(), "/vehicles/car-1/cycles/{entry.text_at("id")}").status() == 200
     expect cycles("wheel-1") == 99 and cycles_since("wheel-1") == 99 and may_open("comet")
@@ -39,17 +39,11 @@ test "a trip that's logged while the clock is just behind an inspection counts t
 
 test "a trip is refused while the clock is just behind a move on its vehicle" {
   from_nine_o_clock(() => {
-    expect move("wheel-1", "car-2").status() == 201
+    at = time_in(move("wheel-1", "car-2"), "at")
     move_clock(-50s)
     set_clock(march(2, "08:59:50"))
-    refusal = clearance("comet")
-    expect refusal.int_at("future_moves.size") == 2
-    for i, car in ["car-1", "car-2"] {
-      expect refusal.text_at("future_moves.{i}.component") == "wheel-1"
-      expect refusal.text_at("future_moves.{i}.vehicle") == car
-      expect is_conflict(log_one_trip(car), "move_in_future")
-    }
-
+    expect_causes("comet", future_moves: [("wheel-1", "car-1", at), ("wheel-1", "car-2", at)])
+    for car in ["car-1", "car-2"] { expect is_conflict(log_one_trip(car), "move_in_future") }
     expect log_one_trip("car-3").status() == 201
   })
 }
