@@ -1,9 +1,10 @@
 import tasks
-import server/scenarios { wait }
+import server/scenarios { move_clock, wait }
 import ./park {
-  add_component, add_ride, add_vehicle, correct_move, cycles, expect_causes, inspect,
-  is_bad_request, is_conflict, log_trips, march, may_open, mechanic, move, now, operator, set_clock,
-  supervisor, time_in, with_server, with_three_rides,
+  add_component, add_ride, add_vehicle, correct_move, cycles, expect_causes, fit_lap_bar, inspect,
+  is_bad_request, is_conflict, log_trips, march, may_open, mechanic, move, now, operator,
+  run_for_an_hour, set_clock, supervisor, time_in, void_as, with_comet, with_server,
+  with_three_rides,
 }
 
 with scenarios
@@ -171,6 +172,64 @@ test "in whatever order moves are recorded, a component is where the latest put 
       latest = accepted.max_by(each => each.order()) else panic("the first move is accepted")
       expect place_of_wheel() == (latest.car.map(n => json.quote("car-{n}")) else "null")
     }
+  })
+}
+
+test "a move can't be backdated into trips that have been counted" {
+  with_comet(() => {
+    opening = now()
+    _ = run_for_an_hour("car-1", 10)
+    expect is_conflict(move("wheel-1", none, opening), "trips_logged_since")
+    expect is_conflict(move("wheel-2", "car-1", opening), "trips_logged_since")
+    expect move("wheel-2", none, opening).status() == 201
+  })
+}
+
+test "a move can't reach back into an entry by even a millisecond" {
+  with_three_rides(() => {
+    set_clock(march(2, "09:00:00"))
+    expect log_trips("car-1", 60, march(1, "09:00:00"), march(1, "17:00:00")).status() == 201
+
+    expect is_conflict(move("wheel-1", none, march(1, "16:59:59.999")), "trips_logged_since")
+    expect move("wheel-1", none, march(1, "17:00:00.000")).status() == 201
+    expect cycles("wheel-1") == 60
+  })
+}
+
+test "a move can't reach back into the last day of an entry that covers several" {
+  with_three_rides(() => {
+    set_clock(march(5, "09:00:00"))
+    expect log_trips("car-2", 90, march(1, "09:00:00"), march(4, "17:00:00")).status() == 201
+
+    expect is_conflict(move("wheel-2", none, march(4, "12:00:00")), "trips_logged_since")
+    expect operator().get("/components/wheel-2").text_at("vehicle") == "car-2"
+  })
+}
+
+test "a late move isn't refused for trips on a vehicle that the component had already left" {
+  with_comet(() => {
+    fit_lap_bar("car-1")
+    _ = run_for_an_hour("car-1", 10)
+    left_at = time_in(move("wheel-1", none), "at")
+    _ = run_for_an_hour("car-1", 20)
+
+    expect is_conflict(correct_move("wheel-1", "car-2", left_at - 1ms), "trips_logged_since")
+    expect move("wheel-1", "car-2", left_at + each(0s, 30m)).status() == 201
+    expect cycles("wheel-1") == 10
+  })
+}
+
+test "a late move is refused for trips on a vehicle that the component was only on in between" {
+  with_comet(() => {
+    opening = now()
+    move_clock(1h)
+    expect move("wheel-1", "car-2").status() == 201
+    entry = run_for_an_hour("car-2", 10)
+    expect move("wheel-1", none).status() == 201
+
+    expect is_conflict(correct_move("wheel-1", "car-1", opening), "trips_logged_since")
+    expect void_as(supervisor(), entry).status() == 200
+    expect correct_move("wheel-1", "car-1", opening).status() == 201
   })
 }
 

@@ -103,6 +103,12 @@ pub fn correct_move(component: Str, vehicle: Text?, at: Moment?) -> Reply {
   mechanic().post("/components/{component}/moves", body)
 }
 
+// So that the vehicle's trips are still accepted once its wheel has left.
+pub fn fit_lap_bar(vehicle: Str) {
+  add_component("bar", "lap bar")
+  expect move("bar", vehicle).status() == 201
+}
+
 pub fn try_to_inspect(component: Str, outcome: Str) -> Reply {
   body = json.object().put("outcome", outcome).finish()
   mechanic().post("/components/{component}/inspections", body)

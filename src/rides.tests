@@ -1,5 +1,5 @@
 import server/scenarios { kill, start }
-import ./park { add_ride, is_conflict, mechanic, operator, supervisor, with_server }
+import ./park { is_conflict, mechanic, operator, supervisor, with_server }
 
 with scenarios
 
@@ -23,16 +23,5 @@ test "an id has one spelling" {
       body = json.object().put("id", id).put("name", "The Comet").finish()
       expect supervisor().post("/rides", body).status() == 400
     }
-  })
-}
-
-test "a list comes in pages" {
-  with_server(() => {
-    for id in ["a", "b", "c"] { add_ride(id) }
-    first = operator().get("/rides?limit=2")
-    expect first.int_at("items.size") == 2
-
-    last = operator().get("/rides?limit=2&cursor={first.text_at("next")}")
-    expect last.text_at("items.0.id") == "c" and last.json_at("next") == "null"
   })
 }

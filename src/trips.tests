@@ -1,17 +1,11 @@
 import server/scenarios { day, move_clock }
 import ./park {
-  add_component, correct_move, cycles, cycles_since, faults, inspect, is_bad_request, is_conflict,
+  correct_move, cycles, cycles_since, faults, fit_lap_bar, inspect, is_bad_request, is_conflict,
   lock_out, log_trips, march, may_open, mechanic, move, now, operator, run_for_an_hour, set_clock,
-  supervisor, time_in, void_as, with_comet, with_three_rides,
+  supervisor, void_as, with_comet, with_three_rides,
 }
 
 with scenarios
-
-// So that the vehicle's trips are still accepted once its wheel has left.
-fn fit_lap_bar(vehicle: Str) {
-  add_component("bar", "lap bar")
-  expect move("bar", vehicle).status() == 201
-}
 
 test "only an operator logs cycles, for a time that has passed" {
   with_comet(() => {
@@ -103,37 +97,6 @@ test "late trips count toward the next inspection unless they all came before th
   })
 }
 
-test "a move can't be backdated into trips that have been counted" {
-  with_comet(() => {
-    opening = now()
-    _ = run_for_an_hour("car-1", 10)
-    expect is_conflict(move("wheel-1", none, opening), "trips_logged_since")
-    expect is_conflict(move("wheel-2", "car-1", opening), "trips_logged_since")
-    expect move("wheel-2", none, opening).status() == 201
-  })
-}
-
-test "a move can't reach back into an entry by even a millisecond" {
-  with_three_rides(() => {
-    set_clock(march(2, "09:00:00"))
-    expect log_trips("car-1", 60, march(1, "09:00:00"), march(1, "17:00:00")).status() == 201
-
-    expect is_conflict(move("wheel-1", none, march(1, "16:59:59.999")), "trips_logged_since")
-    expect move("wheel-1", none, march(1, "17:00:00.000")).status() == 201
-    expect cycles("wheel-1") == 60
-  })
-}
-
-test "a move can't reach back into the last day of an entry that covers several" {
-  with_three_rides(() => {
-    set_clock(march(5, "09:00:00"))
-    expect log_trips("car-2", 90, march(1, "09:00:00"), march(4, "17:00:00")).status() == 201
-
-    expect is_conflict(move("wheel-2", none, march(4, "12:00:00")), "trips_logged_since")
-    expect operator().get("/components/wheel-2").text_at("vehicle") == "car-2"
-  })
-}
-
 test "a time that's finer than the server's clock isn't taken for the future" {
   with_comet(() => {
     opening = now()
@@ -154,33 +117,6 @@ test "trips under a clock that was set back count toward the next inspection" {
 
     expect void_as(supervisor(), entry).status() == 200
     expect faults("wheel-1") == "[]" and cycles_since("wheel-1") == 0
-  })
-}
-
-test "a late move isn't refused for trips on a vehicle that the component had already left" {
-  with_comet(() => {
-    fit_lap_bar("car-1")
-    _ = run_for_an_hour("car-1", 10)
-    left_at = time_in(move("wheel-1", none), "at")
-    _ = run_for_an_hour("car-1", 20)
-
-    expect is_conflict(correct_move("wheel-1", "car-2", left_at - 1ms), "trips_logged_since")
-    expect move("wheel-1", "car-2", left_at + each(0s, 30m)).status() == 201
-    expect cycles("wheel-1") == 10
-  })
-}
-
-test "a late move is refused for trips on a vehicle that the component was only on in between" {
-  with_comet(() => {
-    opening = now()
-    move_clock(1h)
-    expect move("wheel-1", "car-2").status() == 201
-    entry = run_for_an_hour("car-2", 10)
-    expect move("wheel-1", none).status() == 201
-
-    expect is_conflict(correct_move("wheel-1", "car-1", opening), "trips_logged_since")
-    expect void_as(supervisor(), entry).status() == 200
-    expect correct_move("wheel-1", "car-1", opening).status() == 201
   })
 }
 
