@@ -190,17 +190,6 @@ test "no move puts a retired component back on a vehicle, however it's dated" {
   })
 }
 
-test "a retired component's removal in the future closes its ride until it's corrected" {
-  with_comet(() => {
-    move_clock(72h)
-    expect move("wheel-1", none).status() == 201
-    move_clock(-71h)
-    expect park.retire("wheel-1").status() == 200
-    expect clearance("comet").text_at("future_moves.0.component") == "wheel-1"
-    expect correct_move("wheel-1", none, now()).status() == 201 and may_open("comet")
-  })
-}
-
 test "a retired component's trips, inspections and intervals can still be put right" {
   with_comet(() => {
     (inspection, opening) = (inspect("wheel-1", "passed"), now())

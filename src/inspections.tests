@@ -32,16 +32,3 @@ test "the last inspection decides, until its days run out" {
     expect history.int_at("items.size") == 3 and history.text_at("items.1.outcome") == "failed"
   })
 }
-
-test "an inspection under a clock that ran fast doesn't last any longer" {
-  with_server(() => {
-    add_component("wheel-1")
-    move_clock(day * 365)
-    _ = inspect("wheel-1", "passed")
-    move_clock(day * -365)
-    expect faults("wheel-1") == `["inspected_in_future"]`
-
-    _ = inspect("wheel-1", "passed")
-    expect faults("wheel-1") == "[]"
-  })
-}

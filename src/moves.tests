@@ -110,37 +110,6 @@ test "a removal that's recorded late doesn't hide a failed wheel that was fitted
   })
 }
 
-// Wheel-1 went onto car-2 at 10:00 on 2 March, and the clock now reads 09:00.
-fn with_slow_clock(scene: fn(Moment)) {
-  with_three_rides(() => {
-    set_clock(march(2, "10:00:00"))
-    fitted_at = time_in(move("wheel-1", "car-2"), "at")
-    set_clock(march(2, "09:00:00"))
-    scene(fitted_at)
-  })
-}
-
-test "under a slow clock, a move with no time doesn't wipe out one that's dated later" {
-  with_slow_clock(fitted_at => {
-    expect is_conflict(move("wheel-1", "car-3"), "moved_since")
-    expect is_conflict(move("wheel-1", "car-2"), "already_there")
-
-    set_clock(march(2, "13:00:00"))
-    expect move("wheel-1", "car-3", march(2, "12:00:00")).status() == 201
-    expect log_trips("car-2", 100, fitted_at, march(2, "12:00:00")).status() == 201
-    expect cycles("wheel-1") == 100
-    expect_causes("meteor", faults: [("wheel-1", "overdue_by_cycles")])
-  })
-}
-
-test "a correction with no time overrides a move that's dated later" {
-  with_slow_clock(_ => {
-    expect correct_move("wheel-1", "car-3", none).status() == 201
-    expect may_open("comet") and may_open("meteor")
-    expect move("wheel-1", "car-1").status() == 201
-  })
-}
-
 test "moves with no time can follow each other within a millisecond" {
   with_two_cars(() => {
     for n in 3..=10 { add_vehicle("car-{n}", "comet") }

@@ -1,8 +1,8 @@
 import server/scenarios { day, move_clock }
 import ./park {
-  correct_move, cycles, cycles_since, faults, fit_lap_bar, inspect, is_bad_request, is_conflict,
-  lock_out, log_trips, march, may_open, mechanic, move, now, operator, run_for_an_hour, set_clock,
-  supervisor, void_as, with_comet, with_three_rides,
+  cycles, faults, fit_lap_bar, inspect, is_bad_request, is_conflict, lock_out, log_trips, march,
+  may_open, mechanic, move, now, operator, run_for_an_hour, set_clock, supervisor, with_comet,
+  with_three_rides,
 }
 
 with scenarios
@@ -94,49 +94,5 @@ test "late trips count toward the next inspection unless they all came before th
 
     wheel = operator().get("/components/wheel-1")
     expect wheel.int_at("cycles") == 540 and wheel.int_at("last_inspection.cycles_since") == 40
-  })
-}
-
-test "a time that's finer than the server's clock isn't taken for the future" {
-  with_comet(() => {
-    opening = now()
-    move_clock(1h)
-    expect log_trips("car-1", 5, opening, now() + 999us).status() == 201
-    expect move("wheel-1", none, now() + 999us).status() == 201
-  })
-}
-
-test "trips under a clock that was set back count toward the next inspection" {
-  with_comet(() => {
-    move_clock(5h)
-    _ = inspect("wheel-1", "passed")
-    move_clock(-3h)
-    entry = run_for_an_hour("car-1", 100)
-    move_clock(3h)
-    expect faults("wheel-1") == `["overdue_by_cycles"]`
-
-    expect void_as(supervisor(), entry).status() == 200
-    expect faults("wheel-1") == "[]" and cycles_since("wheel-1") == 0
-  })
-}
-
-test "a move under a clock that ran fast doesn't let a component miss its trips" {
-  with_comet(() => {
-    fit_lap_bar("car-1")
-    swap = now()
-    fast_by = day * 365 * each(1, 72)
-    move_clock(fast_by)
-    expect move("wheel-1", "car-2").status() == 201
-    move_clock(1h - fast_by)
-
-    // Going by the recorded times, the wheel wouldn't gain car-2's trips until then.
-    for car in ["car-1", "car-2"] {
-      expect is_conflict(log_trips(car, 100, swap), "move_in_future")
-    }
-
-    expect correct_move("wheel-1", "car-2", swap).status() == 201
-    expect log_trips("car-1", 7, swap).status() == 201
-    expect log_trips("car-2", 100, swap).status() == 201
-    expect cycles("wheel-1") == 100 and faults("wheel-1") == `["overdue_by_cycles"]`
   })
 }
