@@ -1,8 +1,9 @@
 import tasks
 import server/scenarios { reload_config }
 import ./park {
-  add_ride, clearance, is_conflict, is_forbidden, lock_out, may_open, mechanic, move_vehicle_as,
-  operator, other_mechanic, staff_file, supervisor, with_server, with_three_rides,
+  add_ride, clearance, expect_causes, expect_cleared, is_conflict, is_forbidden, lock_out, may_open,
+  mechanic, move_vehicle_as, operator, other_mechanic, staff_file, supervisor, with_server,
+  with_three_rides, with_two_rides,
 }
 
 with scenarios
@@ -43,6 +44,22 @@ test "a mechanic who is promoted can still remove their own lockout" {
   })
 }
 
+test "a used key gets its first reply even for a removed lockout, so locking again takes a new one" {
+  with_two_rides(() => {
+    (path, body) = ("/rides/comet/lockouts", `{"reason":"brakes"}`)
+    retrying = mechanic().with_header("idempotency-key", "first")
+    first = retrying.post(path, body)
+    expect mechanic().delete("{path}/{first.text_at("id")}").status() == 204
+
+    again = retrying.post(path, body)
+    expect again.status() == 201 and again.body == first.body
+    expect_cleared("comet")
+
+    expect mechanic().with_header("idempotency-key", "second").post(path, body).status() == 201
+    expect_causes("comet", lockouts: ["mia"])
+  })
+}
+
 fn ride_of_car_2() -> Text { operator().get("/vehicles/car-2").text_at("ride") }
 
 test "no vehicle leaves a ride that someone else has locked out, though one may join it" {
@@ -77,6 +94,18 @@ test "a mechanic's own lockout doesn't stop them moving a vehicle, and stays wit
     expect move_vehicle_as(mechanic(), "car-2", "meteor").status() == 200
     expect not may_open("comet") and clearance("comet").text_at("lockouts.0.mechanic") == "mia"
     expect may_open("meteor")
+  })
+}
+
+test "the lockout of a mechanic who is promoted holds its vehicles until they remove it" {
+  with_two_rides(() => {
+    lockout = lock_out(mechanic(), "comet")
+    reload_config([("staff.txt", staff_file.replace("mia 2", "mia 3"))])
+    expect is_conflict(move_vehicle_as(other_mechanic(), "car-2", "meteor"), "locked_out")
+    expect is_forbidden(move_vehicle_as(mechanic(), "car-2", "meteor"), "wrong_role")
+
+    expect mechanic().delete(lockout).status() == 204
+    expect move_vehicle_as(other_mechanic(), "car-2", "meteor").status() == 200
   })
 }
 

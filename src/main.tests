@@ -1,13 +1,16 @@
 // Scenes about the server as a whole.
+import codec
 import json
+import sha256
 import tasks
 import server/access_test { Customer }
 import server/request_search
 import server/scenarios { Reply, anonymous, move_clock, power_loss, reload_config, start }
 import ./park {
-  add_component, add_ride, add_vehicle, clearance, correct_move, cycles, inspect, lock_out,
-  log_trips, makers_manual, may_open, mechanic, move, now, operator, other_mechanic, person, retire,
-  run_for_an_hour, set_requirements, staff_file, supervisor, void_as, with_comet, with_server,
+  add_component, add_ride, add_vehicle, clearance, correct_move, cycles, inspect, is_forbidden,
+  lock_out, log_trips, makers_manual, may_open, mechanic, move, now, operator, other_mechanic,
+  person, retire, run_for_an_hour, set_requirements, staff_file, supervisor, void_as, with_comet,
+  with_server, with_two_rides,
 }
 
 with scenarios
@@ -26,6 +29,34 @@ test "a change to the staff file takes effect without a restart" {
     reload_config([("staff.txt", staff_file.replace("olive", "oscar"))])
     expect operator().get("/rides").status() == 401
     expect person("oscar").get("/rides").status() == 200
+  })
+}
+
+test "a role with any other number may only read" {
+  with_two_rides(() => {
+    reload_config([("staff.txt", staff_file + "rita 9 token-that-belongs-to-rita\n")])
+    expect person("rita").get("/rides/comet/clearance").status() == 200
+    for (path, body) in [
+      ("/rides/comet/lockouts", `{"reason":"brakes"}`),
+      ("/components/wheel-1/inspections", `{"outcome":"passed"}`),
+      ("/vehicles/car-1/cycles", `{"count":5,"from":"2027-03-02T10:00:00Z"}`),
+      ("/rides", `{"id":"rocket","name":"The Rocket"}`),
+    ] {
+      expect is_forbidden(person("rita").post(path, body), "wrong_role")
+    }
+  })
+}
+
+test "the staff file may have a token's hash in its place, and the hash signs nobody in" {
+  with_two_rides(() => {
+    token = "token-that-belongs-to-mia"
+    hash = codec.hex(sha256.sha256(token))
+    reload_config([("staff.txt", staff_file.replace(token, "sha256:{hash}"))])
+    expect mechanic().get("/rides").status() == 200
+    for copied in [hash, "sha256:{hash}"] {
+      reader = anonymous().with_header("authorization", "Bearer {copied}")
+      expect reader.get("/rides").status() == 401
+    }
   })
 }
 

@@ -1,5 +1,5 @@
 import server/scenarios
-import ./park { add_ride, operator, with_server }
+import ./park { add_ride, operator, with_server, with_two_rides }
 
 with scenarios
 
@@ -11,5 +11,19 @@ test "a list comes in pages" {
 
     last = operator().get("/rides?limit=2&cursor={first.text_at("next")}")
     expect last.text_at("items.0.id") == "c" and last.json_at("next") == "null"
+  })
+}
+
+test "a page has 100 items, unless it's asked for 1 to 500" {
+  with_two_rides(() => {
+    for n in 1..=99 { add_ride("ride-{n}") }
+    usual = operator().get("/rides")
+    expect usual.int_at("items.size") == 100 and usual.json_at("next") != "null"
+
+    largest = operator().get("/rides?limit=500")
+    expect largest.int_at("items.size") == 101 and largest.json_at("next") == "null"
+    for limit in [0, 501] {
+      expect operator().get("/rides?limit={limit}").status() == 400
+    }
   })
 }

@@ -235,6 +235,18 @@ pub fn with_comet(scene: fn()) {
   })
 }
 
+// "comet" has car-1 and car-2, and "meteor" has car-3. Each has the wheel of its own number, which
+// was fitted and passed inspection at 08:00 on 1 March. It's now 18:00 on the 2nd.
+pub fn with_two_rides(scene: fn()) {
+  with_server(() => {
+    set_clock(march(1, "08:00:00"))
+    add_ride_with_cars("comet", [1, 2])
+    add_ride_with_cars("meteor", [3])
+    set_clock(march(2, "18:00:00"))
+    scene()
+  })
+}
+
 // "comet" has car-1 and car-2, "meteor" has car-3 and "rocket" has car-4. Each has the wheel of its
 // own number, which was fitted and passed inspection at 08:00 on 1 March.
 pub fn with_three_rides(scene: fn()) {

@@ -1,8 +1,8 @@
 import server/scenarios { day, move_clock }
 import ./park {
-  cycles, faults, fit_lap_bar, inspect, is_bad_request, is_conflict, lock_out, log_trips, march,
-  may_open, mechanic, move, now, operator, run_for_an_hour, set_clock, supervisor, with_comet,
-  with_three_rides,
+  correct_move, cycles, cycles_since, expect_cleared, faults, fit_lap_bar, inspect, is_bad_request,
+  is_conflict, lock_out, log_trips, march, may_open, mechanic, move, now, operator, run_for_an_hour,
+  set_clock, supervisor, with_comet, with_three_rides, with_two_rides,
 }
 
 with scenarios
@@ -64,6 +64,20 @@ test "trips that are logged after a swap go to the components that made them" {
   })
 }
 
+test "a move that's been undone still splits an entry, on the vehicle that it went back to" {
+  with_two_rides(() => {
+    (from, noon, to) = (march(2, "10:00:00"), march(2, "12:00:00"), march(2, "14:00:00"))
+    expect move("wheel-1", "car-2", noon).status() == 201
+    expect correct_move("wheel-1", "car-1", noon).status() == 201
+
+    expect is_conflict(log_trips("car-1", 10, from, to), "spans_move")
+    expect log_trips("car-2", 10, from, to).status() == 201
+    expect log_trips("car-1", 10, from, noon).status() == 201
+    expect log_trips("car-1", 10, noon, to).status() == 201
+    expect cycles("wheel-1") == 20 and cycles("wheel-2") == 10
+  })
+}
+
 test "trips for a time when nothing was fitted are refused, after any other refusal" {
   with_three_rides(() => {
     set_clock(march(2, "18:00:00"))
@@ -94,5 +108,19 @@ test "late trips count toward the next inspection unless they all came before th
 
     wheel = operator().get("/components/wheel-1")
     expect wheel.int_at("cycles") == 540 and wheel.int_at("last_inspection.cycles_since") == 40
+  })
+}
+
+test "starting cycles add to a component's lifetime count, and not toward its next inspection" {
+  with_two_rides(() => {
+    used = `{"id":"wheel-9","kind":"wheel","intervals":{"days":7,"cycles":100},"cycles":9000}`
+    expect supervisor().post("/components", used).status() == 201
+    expect move("wheel-9", "car-3", march(2, "09:00:00")).status() == 201
+    _ = inspect("wheel-9", "passed")
+
+    set_clock(march(2, "19:00:00"))
+    expect log_trips("car-3", 99, march(2, "18:30:00"), march(2, "19:00:00")).status() == 201
+    expect cycles("wheel-9") == 9_099 and cycles_since("wheel-9") == 99
+    expect_cleared("meteor")
   })
 }
