@@ -154,13 +154,13 @@ pub State is saved_state.Stored {
 
 // Rides, vehicles and components
 
-inline fn equipment_stays(before: State, after: State) -> Bool {
+fn equipment_stays(before: State, after: State) -> Bool {
   after.rides.all_changes(before.rides, (_, _, ride) => ride is not none)
     and after.vehicles.all_changes(before.vehicles, (_, _, vehicle) => vehicle is not none)
     and after.components.all_changes(before.components, (_, _, component) => component is not none)
 }
 
-inline fn placed_by_role(before: State, after: State, tx: Tx) -> Bool {
+fn placed_by_role(before: State, after: State, tx: Tx) -> Bool {
   rides_by_role = after.rides.all_changes(before.rides, (_, _, _) => access.may(tx, :register))
   vehicles_by_role = after.vehicles.all_changes(before.vehicles, (_, was, _) => {
     access.may(tx, if was is none { :register } else { :move })
@@ -169,14 +169,14 @@ inline fn placed_by_role(before: State, after: State, tx: Tx) -> Bool {
   rides_by_role and vehicles_by_role
 }
 
-inline fn locked_out_vehicles_stay(before: State, after: State, tx: Tx) -> Bool {
+fn locked_out_vehicles_stay(before: State, after: State, tx: Tx) -> Bool {
   after.vehicles.all_changes(before.vehicles, (_, was, now) => {
     ride_id = was?.ride else return true
     now?.ride == ride_id or not before.is_locked_out_by_another(ride_id, tx.user_id)
   })
 }
 
-inline fn components_by_role(before: State, after: State, tx: Tx) -> Bool {
+fn components_by_role(before: State, after: State, tx: Tx) -> Bool {
   after.components.all_changes(before.components, (_, was, now) => {
     later = now else return true
     earlier = was else return access.may(tx, :register)
@@ -187,7 +187,7 @@ inline fn components_by_role(before: State, after: State, tx: Tx) -> Bool {
 
 // Lockouts
 
-inline fn only_own_lockouts(before: State, after: State, tx: Tx) -> Bool {
+fn only_own_lockouts(before: State, after: State, tx: Tx) -> Bool {
   after.lockouts.all_changes(before.lockouts, (_, was, now) => match (was, now) {
     (_, none) => false
     (none, some(placed)) =>
@@ -199,14 +199,14 @@ inline fn only_own_lockouts(before: State, after: State, tx: Tx) -> Bool {
 
 // Requirements
 
-inline fn requirements_stay(before: State, after: State, tx: Tx) -> Bool {
+fn requirements_stay(before: State, after: State, tx: Tx) -> Bool {
   after.requirements.all_changes(before.requirements, (_, was, now) => {
     (none, some(made)) = (was, now) else return false
     made.by == tx.user_id and made.at == tx.now and access.may(tx, :set_requirements)
   })
 }
 
-inline fn last_requirements_in_force(before: State, after: State) -> Bool {
+fn last_requirements_in_force(before: State, after: State) -> Bool {
   in_force_at_once = after.requirements.all_changes(before.requirements, ((ride_id, id), _, _) => {
     after.rides.get(ride_id)?.requirements == id
   })
@@ -222,7 +222,7 @@ inline fn last_requirements_in_force(before: State, after: State) -> Bool {
 
 // Retirements
 
-inline fn retirements_stay(before: State, after: State, tx: Tx) -> Bool {
+fn retirements_stay(before: State, after: State, tx: Tx) -> Bool {
   after.retirements.all_changes(before.retirements, (id, was, now) => {
     (none, some(made)) = (was, now) else return false
     after.components.has(id)
@@ -232,7 +232,7 @@ inline fn retirements_stay(before: State, after: State, tx: Tx) -> Bool {
   })
 }
 
-inline fn retired_never_fitted(before: State, after: State) -> Bool {
+fn retired_never_fitted(before: State, after: State) -> Bool {
   taken_off_first =
     after.retirements.all_changes(before.retirements, (id, _, _) => after.vehicle_of(id) is none)
   never_refitted = after.moves.all_changes(before.moves, (key, was, now) => {
@@ -243,7 +243,7 @@ inline fn retired_never_fitted(before: State, after: State) -> Bool {
   taken_off_first and never_refitted
 }
 
-inline fn retired_never_inspected(before: State, after: State) -> Bool {
+fn retired_never_inspected(before: State, after: State) -> Bool {
   after.inspections.all_changes(before.inspections, (key, was, _) => {
     was is not none or not after.retirements.has(key.0)
   })
@@ -251,7 +251,7 @@ inline fn retired_never_inspected(before: State, after: State) -> Bool {
 
 // Moves
 
-inline fn moves_stay(before: State, after: State, tx: Tx) -> Bool {
+fn moves_stay(before: State, after: State, tx: Tx) -> Bool {
   after.moves.all_changes(before.moves, (_, was, now) => match (was, now) {
     (_, none) => false
     (none, some(made)) => made.by == tx.user_id
@@ -265,7 +265,7 @@ inline fn moves_stay(before: State, after: State, tx: Tx) -> Bool {
 }
 
 // A component has one new move at most, since `current_of` is a unique index.
-inline fn moves_end_by_move(before: State, after: State) -> Bool {
+fn moves_end_by_move(before: State, after: State) -> Bool {
   after.moves.all_changes(before.moves, (key, was, now) => {
     if was is not none {
       return after.moves.count_under(key.0) > before.moves.count_under(key.0)
@@ -285,7 +285,7 @@ pub fn Move.overridden_from(self, moment: Moment) -> Move {
 }
 
 // This keeps the components that an entry was counted for the same as those that the moves show.
-inline fn moves_spare_trips(before: State, after: State) -> Bool {
+fn moves_spare_trips(before: State, after: State) -> Bool {
   after.moves.all_changes(before.moves, (_, was, now) => {
     move = now else return true
     vehicle_id = move.vehicle else return true
@@ -296,7 +296,7 @@ inline fn moves_spare_trips(before: State, after: State) -> Bool {
 
 // Inspections
 
-inline fn inspections_stay(before: State, after: State, tx: Tx) -> Bool {
+fn inspections_stay(before: State, after: State, tx: Tx) -> Bool {
   after.inspections.all_changes(before.inspections, (_, was, now) => match (was, now) {
     (_, none) => false
     (none, some(made)) => made.by == tx.user_id
@@ -313,7 +313,7 @@ fn is_made_in(mark: Void?, tx: Tx) -> Bool {
   mark is some(void) and void.by == tx.user_id and void.at == tx.now
 }
 
-inline fn inspections_take_effect(before: State, after: State) -> Bool {
+fn inspections_take_effect(before: State, after: State) -> Bool {
   after.inspections.all_changes(before.inspections, ((component_id, id), _, now) => {
     inspection = now else return true
     is_last = after.components.get(component_id)?.last_inspection?.id == id
@@ -321,7 +321,7 @@ inline fn inspections_take_effect(before: State, after: State) -> Bool {
   })
 }
 
-inline fn renewed_only_by_inspection(before: State, after: State) -> Bool {
+fn renewed_only_by_inspection(before: State, after: State) -> Bool {
   after.components.all_changes(before.components, (id, was, now) => {
     last = now?.last_inspection else {
       dropped = was?.last_inspection else return true
@@ -337,7 +337,7 @@ inline fn renewed_only_by_inspection(before: State, after: State) -> Bool {
 
 // Entries of trips
 
-inline fn trips_stay(before: State, after: State, tx: Tx) -> Bool {
+fn trips_stay(before: State, after: State, tx: Tx) -> Bool {
   after.trips.all_changes(before.trips, (_, was, now) => match (was, now) {
     (_, none) => false
     (none, some(logged)) => logged.by == tx.user_id
@@ -351,7 +351,7 @@ inline fn trips_stay(before: State, after: State, tx: Tx) -> Bool {
   })
 }
 
-inline fn trips_have_known_makers(before: State, after: State) -> Bool {
+fn trips_have_known_makers(before: State, after: State) -> Bool {
   after.trips.all_changes(before.trips, (_, was, now) => {
     (none, some(logged)) = (was, now) else return true
     counting.move_during(after, logged.vehicle, logged.span) is none
@@ -361,7 +361,7 @@ inline fn trips_have_known_makers(before: State, after: State) -> Bool {
 
 // By `counts_follow_trips`, the components that were fitted gain the trips. An entry from before
 // this rule may have none, and can still be voided.
-inline fn trips_reach_a_component(before: State, after: State) -> Bool {
+fn trips_reach_a_component(before: State, after: State) -> Bool {
   after.trips.all_changes(before.trips, (_, was, now) => {
     (none, some(logged)) = (was, now) else return true
     not counting.fitted_throughout(after, logged).is_empty()
@@ -370,7 +370,7 @@ inline fn trips_reach_a_component(before: State, after: State) -> Bool {
 
 // Counts of cycles
 
-inline fn counts_change_only_by_trips(before: State, after: State) -> Bool {
+fn counts_change_only_by_trips(before: State, after: State) -> Bool {
   counts_stay = after.components.all_changes(before.components, (id, was, now) => {
     (some(earlier), some(later)) = (was, now) else return true
     if earlier.cycles != later.cycles { return false }
@@ -384,18 +384,18 @@ inline fn counts_change_only_by_trips(before: State, after: State) -> Bool {
 
 // `all_changes` tests only the rows that changed, so a test that every row fails is passed just if
 // none did. Comparing the two tables would read them whole.
-inline fn has_same_trips(before: State, after: State) -> Bool {
+fn has_same_trips(before: State, after: State) -> Bool {
   after.trips.all_changes(before.trips, (_, _, _) => false)
 }
 
 // Of two entries that are alike, `counts_follow_trips` couldn't tell that both were counted.
-inline fn changes_one_entry(before: State, after: State) -> Bool {
+fn changes_one_entry(before: State, after: State) -> Bool {
   after.trips.all_changes(before.trips, (id, _, _) => {
     after.trips.all_changes(before.trips, (other_id, _, _) => other_id == id)
   })
 }
 
-inline fn counts_follow_trips(before: State, after: State) -> Bool {
+fn counts_follow_trips(before: State, after: State) -> Bool {
   after.trips.all_changes(before.trips, (id, _, now) => {
     entry = now else return true
     is_counted(before, after, id, entry)
@@ -403,7 +403,7 @@ inline fn counts_follow_trips(before: State, after: State) -> Bool {
 }
 
 // Whether the components changed by just this entry, which has been logged or voided.
-inline fn is_counted(before: State, after: State, entry_id: Str, entry: Trips) -> Bool {
+fn is_counted(before: State, after: State, entry_id: Str, entry: Trips) -> Bool {
   fitted = counting.fitted_throughout(after, entry)
   after.components.all_changes(before.components, (id, _, _) => fitted.has(id))
     and fitted.all(id => {
