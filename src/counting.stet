@@ -10,9 +10,8 @@ pub fn move_during(state: State, vehicle_id: Str, span: Span) -> Moment? {
     if state.moves.row(key) is some(move) and move.vehicle == vehicle_id { not divides(move, span) }
   }
 
-  for key in moves_lasting_past(state, vehicle_id, span.from) {
+  for key in state.moves_lasting_past(vehicle_id, span.from) {
     move = state.listed_move(key)
-    if not move.lasts_past(span.from) { continue }
     if span.from < move.at < span.to { return move.at }
     if move.until is some(until) and until < span.to { return until }
   }
@@ -42,15 +41,14 @@ pub fn future_moves_on(state: State, vehicle_id: Str, now: Moment) -> List<Futur
       == (named.vehicle == vehicle_id and now < named.at and is_recorded(state, named))
   }
 
-  moves_lasting_past(state, vehicle_id, now).flat_map(key => {
+  state.moves_lasting_past(vehicle_id, now).flat_map(key => {
     times = times_after(state.listed_move(key), now)
     times.map(at => FutureMove { component: key.0, vehicle: vehicle_id, at })
   })
 }
 
-// The move's start and its end, if they're after `now`.
+// The start and the end of a move that lasts past `now`, if they're after it.
 fn times_after(move: Move, now: Moment) -> List<Moment> {
-  if not move.lasts_past(now) { return [] }
   var times = List<Moment>()
   if now < move.at { times.push(move.at) }
   if move.until is some(until) { times.push(until) }
@@ -117,37 +115,8 @@ pub fn take_back_cycles(edit state: State, entry_id: Str, trips: Trips) {
 pub fn fitted_throughout(state: State, trips: Trips) -> Set<Text> {
   claim every id: Text { result.has(id) == was_fitted(state, id, trips) }
 
-  moves = moves_lasting_past(state, trips.vehicle, trips.span.from)
+  moves = state.moves_lasting_past(trips.vehicle, trips.span.from)
   Set.of(moves.filter(key => state.listed_move(key).covers(trips)).map(key => key.0))
-}
-
-// The keys of the moves onto a vehicle, apart from those that had ended by `moment`.
-fn moves_lasting_past(state: State, vehicle_id: Str, moment: Moment) -> List<(Text, Text)> {
-  claim every key: (Text, Text) {
-    if state.moves.row(key) is some(move) and move.vehicle == vehicle_id {
-      result.has(key) or (move.until is some(until) and until <= moment)
-    }
-  }
-
-  claim every key in result { state.moves.row(key)?.vehicle == vehicle_id }
-
-  current = state.moves.all_with_key(it => it.current_on, vehicle_id).keys()
-  current + moves_ended_after(state, vehicle_id, moment)
-}
-
-fn moves_ended_after(state: State, vehicle_id: Str, moment: Moment) -> List<(Text, Text)> {
-  claim every key: (Text, Text) {
-    if state.moves.row(key) is some(move)
-        and move.vehicle == vehicle_id
-        and move.until is some(until)
-        and until > moment {
-      result.has(key)
-    }
-  }
-
-  claim every key in result { state.moves.row(key)?.vehicle == vehicle_id }
-
-  state.moves.all_by(it => it.ended_on).under(vehicle_id).after((vehicle_id, moment)).keys()
 }
 
 // The terms of the claims above, and of the store's rule on counts. They share no helper with the

@@ -246,6 +246,34 @@ pub fn State.components_on(self, vehicle_id: Str) -> List<Text> {
     .map(((component_id, _)) => component_id)
 }
 
+// The keys of the moves that have a component on the vehicle for some time after `moment`.
+pub fn State.moves_lasting_past(self, vehicle_id: Str, moment: Moment) -> List<(Text, Text)> {
+  claim every key: (Text, Text) {
+    result.has(key)
+      == (@moves.row(key) is some(move) and move.vehicle == vehicle_id and move.lasts_past(moment))
+  }
+
+  current = @moves.all_with_key(it => it.current_on, vehicle_id).keys()
+  ended = @moves_ended_after(vehicle_id, moment)
+  current + ended.filter(key => @listed_move(key).lasts_past(moment))
+}
+
+// These include any that were overridden altogether.
+fn State.moves_ended_after(self, vehicle_id: Str, moment: Moment) -> List<(Text, Text)> {
+  claim every key: (Text, Text) {
+    if @moves.row(key) is some(move)
+        and move.vehicle == vehicle_id
+        and move.until is some(until)
+        and until > moment {
+      result.has(key)
+    }
+  }
+
+  claim every key in result { @moves.row(key)?.vehicle == vehicle_id }
+
+  @moves.all_by(it => it.ended_on).under(vehicle_id).after((vehicle_id, moment)).keys()
+}
+
 pub fn State.vehicle_of(self, component_id: Str) -> Text? {
   (_, move) = try @moves.find(it => it.current_of, component_id)
   move.vehicle
