@@ -6,8 +6,9 @@ import ./completeness {
   WrongPart, WrongVehicleCount, has_right_vehicle_count, is_complete, is_vehicle_count_of,
   is_wrong_part, parts_for, wrong_parts_of, wrong_vehicle_count_of,
 }
-import ./counting { FutureMove, future_moves_on, is_dated_after, is_recorded, was_fitted }
+import ./counting { was_fitted }
 import ./faults { Fault, faults_of, has_fault, is_fit_to_run }
+import ./future_moves { FutureMove, future_moves_on, is_dated_after, is_recorded }
 import ./state { is_on_vehicle, is_vehicle_of, read_now, State, Trips }
 
 pub fn add_routes(edit router: http.Router<Text>) {

@@ -355,7 +355,7 @@ fn trips_have_known_makers(before: State, after: State) -> Bool {
   after.trips.all_changes(before.trips, (_, was, now) => {
     (none, some(logged)) = (was, now) else return true
     counting.move_during(after, logged.vehicle, logged.span) is none
-      and counting.move_after(after, logged.vehicle, logged.logged_at) is none
+      and future_moves.move_after(after, logged.vehicle, logged.logged_at) is none
   })
 }
 

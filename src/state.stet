@@ -8,6 +8,7 @@ import server/saved_state { Tx }
 import server/store
 import ./access
 import ./counting
+import ./future_moves
 import ./times { may_be_present }
 
 // The park's own name for a ride, a vehicle or a component. It has no capitals, so that one serial

@@ -5,6 +5,7 @@ import server/http { Created, Reply, Request, Response, SignedIn }
 import server/verbs { Verbs }
 import ./access
 import ./counting
+import ./future_moves
 import ./paging { Listing, PageQuery, listing }
 import ./state { database, Span, TripCount, Trips, Void }
 import ./times { past_time, present }
@@ -50,7 +51,7 @@ fn log(caller: SignedIn<Text>, request: Request, vehicle_id: Str, new: NewTrips)
       )
     }
 
-    if counting.move_after(state, vehicle_id, now) is some(at) {
+    if future_moves.move_after(state, vehicle_id, now) is some(at) {
       fail error.conflict(
         "a move is dated {at}, which is in the future, so a mechanic has to correct its time first",
         code: "move_in_future",
