@@ -34,9 +34,9 @@ pub fn add_cycles(edit state: State, trips: Trips) {
   }
 
   for id in fitted_throughout(state, trips) {
-    var component = state.components.get(id) else panic("components are never removed")
+    var component = state.listed_component(id)
     component.cycles += trips.count
-    if edit component.last_inspection is some(last) and trips.may_follow(last) {
+    if edit component.last_inspection is some(last) and may_follow(trips, last) {
       last.cycles_since += trips.count
     }
 
@@ -61,14 +61,14 @@ pub fn take_back_cycles(edit state: State, entry_id: Str, trips: Trips) {
   }
 
   for id in fitted_throughout(state, trips) {
-    var component = state.components.get(id) else panic("components are never removed")
+    var component = state.listed_component(id)
     component.cycles -= trips.count
 
     // Ids sort in the order that they were made. An inspection that came after the entry started
     // from zero, and taking the trips off that would make the component look fresher than it is.
     if edit component.last_inspection is some(last)
         and entry_id > last.id
-        and trips.may_follow(last) {
+        and may_follow(trips, last) {
       last.cycles_since -= trips.count
     }
 
@@ -76,11 +76,23 @@ pub fn take_back_cycles(edit state: State, entry_id: Str, trips: Trips) {
   }
 }
 
+// Whether any of the trips may have come after an inspection that was recorded before they were.
+// If the clock has been set back since, their times can't rule that out.
+fn may_follow(trips: Trips, inspection: LastInspection) -> Bool {
+  trips.span.to > inspection.at or trips.logged_at < inspection.at
+}
+
 pub fn fitted_throughout(state: State, trips: Trips) -> Set<Text> {
   claim every id: Text { result.has(id) == was_fitted(state, id, trips) }
 
   moves = state.moves_lasting_past(trips.vehicle, trips.span.from)
-  Set.of(moves.filter(key => state.listed_move(key).covers(trips)).map(key => key.0))
+  Set.of(moves.filter(key => covers(state.listed_move(key), trips)).map(key => key.0))
+}
+
+fn covers(move: Move, trips: Trips) -> Bool {
+  move.vehicle == trips.vehicle
+    and move.at <= trips.span.from
+    and (move.until else trips.span.to) >= trips.span.to
 }
 
 // The terms of the claims above, and of the store's rule on counts. They share no helper with the

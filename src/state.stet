@@ -103,12 +103,6 @@ pub fn Move.lasts_past(self, moment: Moment) -> Bool {
   if @until is some(until) { until > max(@at, moment) } else { true }
 }
 
-pub fn Move.covers(self, trips: Trips) -> Bool {
-  @vehicle == trips.vehicle
-    and @at <= trips.span.from
-    and (@until else trips.span.to) >= trips.span.to
-}
-
 pub data MoveIndexes {
   current_of: store.Index<Text>,          // by component
   current_on: store.Index<Text>,          // by vehicle
@@ -138,12 +132,6 @@ pub data Trips {
   by: Text,
   logged_at: Moment,
   void: Void? = none,
-}
-
-// Whether any of the trips may have come after an inspection that was recorded before they were.
-// If the clock has been set back since, their times can't rule that out.
-pub fn Trips.may_follow(self, inspection: LastInspection) -> Bool {
-  @span.to > inspection.at or @logged_at < inspection.at
 }
 
 pub data TripsIndexes { vehicle: store.Index<Text>, ended: store.Index<(Text, Moment)> }
