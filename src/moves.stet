@@ -15,9 +15,21 @@ pub fn add_routes(edit router: http.Router<Text>) {
   router.read("GET /components/:component_id/moves", list)
 }
 
-// Taking a component off can clear its ride, so that takes a null and not a missing field. `at` is
-// for a move that's recorded late, or with `is_correction`, for one that overrides mistaken ones.
+// Taking a component off can clear its ride, so that takes a null and not a missing field.
 data NewMove is Json { vehicle: Tag??, at: Moment? = none, is_correction: Bool = false }
+
+type Sort =
+  | plain                     // It's made now.
+  | late                      // It was made at the `at` that it gives.
+  | correction(has_at: Bool)  // It overrides mistaken moves, from its `at` or else from now.
+
+fn NewMove.sort(self) -> Sort {
+  claim (result is :correction(_)) == @is_correction
+  claim (result is :plain) == (@at is none and not @is_correction)
+
+  has_at = @at is not none
+  if @is_correction { :correction(has_at) } else if has_at { :late } else { :plain }
+}
 
 data MoveView {
   id: Text,
@@ -43,31 +55,24 @@ fn record(caller: SignedIn<Text>, request: Request, component_id: Str, new: NewM
     if vehicle is some(vehicle_id) { _ = state.vehicle(vehicle_id) }
 
     at = past_time(new.at, present(tx))
-
-    // Even a move that's dated before the retirement would leave the component fitted now.
-    if vehicle is not none { state.check_not_retired(component_id) }
-    if new.at is none and state.vehicle_of(component_id) == vehicle {
-      fail error.conflict("the component is already there", code: "already_there")
-    }
-
     id = tx.new_id()
     move = Move { vehicle, at, by: tx.user_id, recorded_at: tx.now }
-    check_and_add(edit state, component_id, id, move, new)
+    check_and_add(edit state, component_id, id, move, new.sort())
     Created(view(id, move)).respond()
   })
 }
 
-// Adds the move, unless it clashes with the moves and trips that are on record.
-fn check_and_add(edit state: State, component_id: Str, id: Str, move: Move, new: NewMove) {
+// Adds the move, unless it clashes with what's on record. Each of those refusals is here, in order.
+fn check_and_add(edit state: State, component_id: Str, id: Str, move: Move, sort: Sort) {
   require move.until is none
-  claim if succeeds and new.is_correction {
+  claim if succeeds and sort is :correction(_) {
     any key: (Text, Text) {
       key.0 == component_id and is_wiped_out(old state, state, key)
     }
   }
 
   // A move that's dated later may well be right, so only a correction touches it.
-  claim if not new.is_correction {
+  claim if sort is not :correction(_) {
     every key: (Text, Text) {
       if (old state).moves.row(key) is some(other) and other.at > move.at {
         state.moves.row(key) == other
@@ -75,12 +80,16 @@ fn check_and_add(edit state: State, component_id: Str, id: Str, move: Move, new:
     }
   }
 
-  if new.is_correction {
-    check_has_move_to_correct(state, component_id, move.at)
-  } else if new.at is none {
-    check_no_future_move(state, component_id, move.at)
-  } else {
-    check_no_move_since(state, component_id, move.at)
+  // Even a move that's dated before the retirement would leave the component fitted now.
+  if move.vehicle is not none { state.check_not_retired(component_id) }
+
+  if sort is :plain | :correction(has_at: false) {
+    check_not_already_there(state, component_id, move)
+  }
+
+  match sort {
+    :plain | :late => check_no_later_move(state, component_id, move.at, sort)
+    :correction(_) => check_has_move_to_correct(state, component_id, move.at)
   }
 
   for vehicle_id in vehicles_affected(state, component_id, move) {
@@ -90,16 +99,71 @@ fn check_and_add(edit state: State, component_id: Str, id: Str, move: Move, new:
   add_move(edit state, component_id, id, move)
 }
 
+fn check_not_already_there(state: State, component_id: Str, move: Move) {
+  if state.vehicle_of(component_id) == move.vehicle {
+    fail error.conflict("the component is already there", code: "already_there")
+  }
+}
+
+// A later move may well be right. For a plain move, it's the clock that may be slow.
+fn check_no_later_move(state: State, component_id: Str, at: Moment, sort: Sort) {
+  claim if succeeds { has_no_later_move(state, component_id, at) }
+  claim if sort is :plain { succeeds == has_no_later_move(state, component_id, at) }
+
+  for key in moves_to_override(state, component_id, at) {
+    other = state.listed_move(key)
+
+    // A move from the same millisecond as a plain one has simply come first. A late one yields to a
+    // fitting at its own time, since of a removal and a fitting, the fitting is the later.
+    wins_tie = sort is :late and other.vehicle is not none
+    if other.at > at or (other.at == at and wins_tie) { fail moved_since(other.at, sort) }
+  }
+}
+
+fn moved_since(other_at: Moment, sort: Sort) -> error.Error {
+  if sort is :plain {
+    return error.conflict(
+      "the component has a move at {other_at}, which is in the future, so check the server's clock. Overriding that move takes `is_correction`",
+      code: "moved_since",
+    )
+  }
+
+  error.conflict(
+    "this would override the component's move at {other_at}, which takes `is_correction`",
+    code: "moved_since",
+  )
+}
+
+// A correction changes nothing before its own time, so it would leave a mistaken move standing.
+fn check_has_move_to_correct(state: State, component_id: Str, at: Moment) {
+  if not moves_to_override(state, component_id, at).any(key => state.listed_move(key).at >= at) {
+    fail error.conflict(
+      "no move that still stands is dated {at} or later. To make a move later, correct the component back to its old place at the mistaken time, then record the move at the true one",
+      code: "nothing_to_correct",
+    )
+  }
+}
+
+// Such trips were counted for the components that were thought to be fitted at the time.
+fn check_no_trips_since(state: State, vehicle_id: Str, at: Moment) {
+  if state.has_trips_since(vehicle_id, at) {
+    fail error.conflict(
+      "a vehicle that this affects has trips logged after {at}, which have to be voided first",
+      code: "trips_logged_since",
+    )
+  }
+}
+
 // The vehicle that the move names, and those that the component was thought to be on since.
 fn vehicles_affected(state: State, component_id: Str, move: Move) -> List<Text> {
   claim every id: Text { result.has(id) == is_affected(state, component_id, move, id) }
 
-  earlier = moves_overridden(state, component_id, move.at).map(key => state.listed_move(key))
+  earlier = moves_to_override(state, component_id, move.at).map(key => state.listed_move(key))
   (earlier + [move]).filter_map(each => each.vehicle)
 }
 
-// The keys of the component's moves that hadn't ended by `at`.
-fn moves_overridden(state: State, component_id: Str, at: Moment) -> List<(Text, Text)> {
+// The keys of the component's moves that a new one at `at` would cut short, or override altogether.
+fn moves_to_override(state: State, component_id: Str, at: Moment) -> List<(Text, Text)> {
   claim every key: (Text, Text) {
     result.has(key)
       == (key.0 == component_id and state.moves.row(key) is some(move) and move.lasts_past(at))
@@ -145,61 +209,10 @@ fn end_earlier_moves(edit state: State, component_id: Str, at: Moment) {
   claim state.moves.count_in(:under(component_id))
     == (old state).moves.count_in(:under(component_id))
 
-  for key in moves_overridden(state, component_id, at) {
+  for key in moves_to_override(state, component_id, at) {
     var earlier = state.listed_move(key)
     earlier.until = max(earlier.at, at)
     state.moves.put(key, earlier)
-  }
-}
-
-// A move that's only late mustn't override a later one, which may well be right. Of a removal and a
-// fitting at the same time, the fitting is the later.
-fn check_no_move_since(state: State, component_id: Str, at: Moment) {
-  claim if succeeds { has_no_later_move(state, component_id, at) }
-
-  for key in moves_overridden(state, component_id, at) {
-    other = state.listed_move(key)
-    if other.at > at or (other.at == at and other.vehicle is not none) {
-      fail error.conflict(
-        "this would override the component's move at {other.at}, which takes `is_correction`",
-        code: "moved_since",
-      )
-    }
-  }
-}
-
-// The clock may be slow, and that move right. One from this same millisecond has simply come first.
-fn check_no_future_move(state: State, component_id: Str, now: Moment) {
-  claim succeeds == has_no_later_move(state, component_id, now)
-
-  for key in moves_overridden(state, component_id, now) {
-    other = state.listed_move(key)
-    if other.at > now {
-      fail error.conflict(
-        "the component has a move at {other.at}, which is in the future, so check the server's clock. Overriding that move takes `is_correction`",
-        code: "moved_since",
-      )
-    }
-  }
-}
-
-// A correction changes nothing before its own time, so it would leave a mistaken move standing.
-fn check_has_move_to_correct(state: State, component_id: Str, at: Moment) {
-  if not moves_overridden(state, component_id, at).any(key => state.listed_move(key).at >= at) {
-    fail error.conflict(
-      "no move that still stands is dated {at} or later. To make a move later, correct the component back to its old place at the mistaken time, then record the move at the true one",
-      code: "nothing_to_correct",
-    )
-  }
-}
-
-// Such trips were counted for the components that were thought to be fitted at the time.
-fn check_no_trips_since(state: State, vehicle_id: Str, at: Moment) {
-  if state.has_trips_since(vehicle_id, at) {
-    fail error.conflict(
-      "a vehicle that this affects has trips logged after {at}, which have to be voided first",
-      code: "trips_logged_since",
-    )
   }
 }
 
