@@ -3,20 +3,18 @@
 import exec
 import json { Json }
 import web
-import ./running { Saved, client, post, start_nearly_full, start_with_room }
+import ./comet {
+  add_comet, add_component, add_vehicle, clearance, longest_reason, move, pass_inspection, retire,
+}
+import ./running { Saved, client, post, start_nearly_full, start_in_64_mb }
 
-data Faulty { faults: List<Text> }
-data Clearance is Json { lockouts: List<Saved>, faulty_components: List<Faulty> }
 data Reason is Json { reason: Text }
 
 // Fits a component that has passed its inspection, and returns that inspection's id.
 fn add_wheel(id: Str, note: Str = "fine") -> Text {
-  intervals = json.object().put("days", 7).put("cycles", 100)
-  wheel = json.object().put("id", id).put("kind", "🎢".repeat(200)).object("intervals", intervals)
-  post(client("sue"), "/components", wheel)
-  post(client("mia"), "/components/{id}/moves", json.object().put("vehicle", "car"))
-  pass = json.object().put("outcome", "passed").put("note", note).finish()
-  client("mia").post_json<Saved>("/components/{id}/inspections", pass).id
+  add_component(id)
+  move(id, "car")
+  pass_inspection(id, note: note)
 }
 
 // Sends a mechanic's write twice with one idempotency key, which takes room too.
@@ -28,18 +26,15 @@ fn send(path: Url, key: Str, take body: json.Writer) -> web.Response {
 }
 
 fn main() {
-  var server = start_with_room()
-  post(client("sue"), "/rides", json.object().put("id", "comet").put("name", "The Comet"))
-  post(client("sue"), "/vehicles", json.object().put("id", "car").put("ride", "comet"))
+  var server = start_in_64_mb()
+  add_comet()
+  add_vehicle("car")
   passes = ["a0", "a1", "b0", "b1"].map(id => add_wheel(id))
   wordy_pass = add_wheel("c", "Checked the bearing. ".repeat(60))
   scrap_pass = add_wheel("scrap")
   _ = add_wheel("spare")
-  for id in ["scrap", "spare"] {
-    _ = client("mia").post_json<Saved>("/components/{id}/moves", `{"vehicle":null}`)
-  }
-
-  post(client("sue"), "/components/scrap/retire", json.object().put("reason", "🔧".repeat(2_000)))
+  for id in ["scrap", "spare"] { move(id, none) }
+  retire("scrap", longest_reason)
   _ = exec.stop(server, :term, 10s)
 
   server = start_nearly_full()
@@ -69,7 +64,7 @@ fn main() {
   _ = send("/components/scrap/inspections/{scrap_pass}/void", "void-scrap", mistake)
 
   // A short text is kept whole, and the longest is cut short.
-  for n, (text, kept) in [("brakes", "brakes"), ("🔧".repeat(2_000), "🔧".repeat(50) + "…")] {
+  for n, (text, kept) in [("brakes", "brakes"), (longest_reason, "🔧".repeat(50) + "…")] {
     lockout = send("/rides/comet/lockouts", "lock-{n}", json.object().put("reason", text))
     if lockout.parse_json<Reason>().reason != kept { panic("a lockout has the wrong reason") }
 
@@ -88,7 +83,7 @@ fn main() {
 
   _ = exec.stop(server, :kill, 0s)
   server = start_nearly_full()
-  refusal = client("olive").get_json<Clearance>("/rides/comet/clearance")
+  refusal = clearance()
   faults = refusal.faulty_components.flat_map(wheel => wheel.faults)
   if refusal.lockouts.size != 2
       or faults != [

@@ -4,10 +4,11 @@
 import exec
 import json { Json }
 import web
-import ./running { Saved, client, post, start_nearly_full, start_with_room }
+import ./comet {
+  add_comet, add_component, add_vehicle, clearance, longest_reason, move, pass_inspection,
+}
+import ./running { Saved, client, post, start_nearly_full, start_in_64_mb }
 
-data Faulty { faults: List<Text> }
-data Clearance is Json { lockouts: List<Saved>, faulty_components: List<Faulty> }
 data Inspections is Json { items: List<Saved> }
 
 // `pass` is the id of the wheel's inspection.
@@ -17,18 +18,15 @@ data Case { mechanic: Text, text: Text, wheel: Text, pass: Text }
 const control = "\u{1}"
 
 fn add_cases() -> List<Case> {
-  texts: List<Text> = ["brakes", control.repeat(200), control.repeat(2_000), "🔧".repeat(2_000)]
+  texts: List<Text> = ["brakes", control.repeat(200), control.repeat(2_000), longest_reason]
   var cases = List<Case>()
   for mechanic in ["mia", "lou"] {
     for text in texts {
       for length in [1, 1_000, 1_500, 2_000] {
         (wheel, note) = ("wheel-{cases.size}-".pad_end(64, 'x'), "n".repeat(length))
-        intervals = json.object().put("days", 7).put("cycles", 100)
-        new = json.object().put("id", wheel).put("kind", "🎢".repeat(200))
-        post(client("sue"), "/components", new.object("intervals", intervals))
-        post(client("mia"), "/components/{wheel}/moves", json.object().put("vehicle", "car"))
-        body = json.object().put("outcome", "passed").put("note", note).finish()
-        pass = client(mechanic).post_json<Saved>("/components/{wheel}/inspections", body).id
+        add_component(wheel)
+        move(wheel, "car")
+        pass = pass_inspection(wheel, mechanic, note)
         cases.push(Case { mechanic, text, wheel, pass })
       }
     }
@@ -51,18 +49,10 @@ fn send(mechanic: Str, path: Url, key: Str, take body: json.Writer) {
   if repeat.body != first.body and not repeat.already_done { panic("a repeat wasn't recognized") }
 }
 
-fn clearance() -> Clearance {
-  client("olive").get_json<Clearance>("/rides/comet/clearance")
-}
-
-fn count_with(fault: Str) -> Int {
-  clearance().faulty_components.count(wheel => wheel.faults == [fault])
-}
-
 fn main() {
-  var server = start_with_room()
-  post(client("sue"), "/rides", json.object().put("id", "comet").put("name", "The Comet"))
-  post(client("sue"), "/vehicles", json.object().put("id", "car").put("ride", "comet"))
+  var server = start_in_64_mb()
+  add_comet()
+  add_vehicle("car")
   cases = add_cases()
   _ = exec.stop(server, :term, 10s)
 
@@ -73,7 +63,7 @@ fn main() {
     send(mechanic, "/rides/comet/lockouts", "lock-{n}-", json.object().put("reason", text))
   }
 
-  if count_with("not_inspected") != cases.size { panic("a void didn't take effect") }
+  if clearance().count_with("not_inspected") != cases.size { panic("a void didn't take effect") }
 
   for n, Case { mechanic, text, wheel, .. } in cases {
     failure = json.object().put("outcome", "failed").put("note", text)
@@ -82,7 +72,8 @@ fn main() {
 
   _ = exec.stop(server, :kill, 0s)
   server = start_nearly_full()
-  if clearance().lockouts.size != cases.size or count_with("failed_inspection") != cases.size {
+  refusal = clearance()
+  if refusal.lockouts.size != cases.size or refusal.count_with("failed_inspection") != cases.size {
     panic("the refusal after a crash doesn't name every cause once")
   }
 

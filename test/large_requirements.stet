@@ -3,7 +3,7 @@
 import exec
 import json { Json }
 import tasks
-import web
+import ./comet { WrongPart, add_comet, add_component, add_vehicle, clearance, move }
 import ./running { Saved, client, post, start }
 
 const most = 1_000
@@ -11,34 +11,14 @@ const kinds = 50
 const workers = 20
 
 data Part is Json { kind: Text, count: Int }
-data WrongPart { vehicle: Text, kind: Text, required: Int, fitted: Int }
-data WrongCount { actual: Int }
 data Vehicle is Json { wrong_parts: List<WrongPart>, components: List<Saved> }
-
-data Clearance is Json {
-  may_open: Bool,
-  wrong_vehicle_count: WrongCount?,
-  wrong_parts: List<WrongPart>,
-}
 
 fn kind(number: Int) -> Text { "🎢".repeat(198) + number.zero_pad(2) }
 fn id(number: Int) -> Text { number.zero_pad(64) }
 
-// The component goes on the first vehicle.
-fn add_component(number: Int) {
-  intervals = json.object().put("days", 7).put("cycles", 100)
-  component = json.object().put("id", id(number)).put("kind", kind(0))
-  post(client("sue"), "/components", component.object("intervals", intervals))
-  post(client("mia"), "/components/{id(number)}/moves", json.object().put("vehicle", id(0)))
-}
-
-fn add_vehicle(number: Int) {
-  post(client("sue"), "/vehicles", json.object().put("id", id(number)).put("ride", "comet"))
-}
-
 fn main() {
   var server = start()
-  post(client("sue"), "/rides", json.object().put("id", "comet").put("name", "The Comet"))
+  add_comet()
   requirements = json.object()
     .put("min_vehicles", most)
     .put("max_vehicles", most)
@@ -46,11 +26,14 @@ fn main() {
     .put("reason", "📖".repeat(2_000))
   post(client("sue"), "/rides/comet/requirements", requirements)
   _ = tasks.map_index(workers, first => {
-    for n in first..most by workers { add_vehicle(n) }
+    for n in first..most by workers { add_vehicle(id(n)) }
   })
 
   _ = tasks.map_index(workers, first => {
-    for n in first..most by workers { add_component(n) }
+    for n in first..most by workers {
+      add_component(id(n), kind(0))
+      move(id(n), id(0))
+    }
   })
 
   _ = exec.stop(server, :kill, 0s)
@@ -59,8 +42,7 @@ fn main() {
     WrongPart { vehicle: id(n / kinds), kind: kind(n % kinds), required: most, fitted: 0 }
   })
 
-  reply = client("olive").request("/rides/comet/clearance", web.Request { max_body: 64 << 20 })
-  refusal = reply.parse_json<Clearance>()
+  refusal = clearance()
   if refusal.may_open
       or refusal.wrong_vehicle_count is not none
       or refusal.wrong_parts != if_all_empty[1..] {

@@ -3,6 +3,9 @@
 import exec
 import json { Json }
 import tasks
+import ./comet {
+  add_comet, add_component, add_vehicle, clearance, lock_out, longest_reason, move, pass_inspection,
+}
 import ./running { Saved, client, post, start }
 
 const vehicles = 40
@@ -10,52 +13,29 @@ const wheels_per_vehicle = 50
 const wheels = vehicles * wheels_per_vehicle
 const most_trips = 1_000_000
 
-data Faulty { faults: List<Text> }
-
-data Clearance is Json {
-  may_open: Bool,
-  components_checked: Int,
-  lockouts: List<Saved>,
-  faulty_components: List<Faulty>,
-}
-
-fn add_vehicle(number: Int, fitted_at: Moment) {
-  (supervisor, mechanic) = (client("sue"), client("mia"))
+fn add_car_with_wheels(number: Int, fitted_at: Moment) {
   car = "car-{number}"
-  post(supervisor, "/vehicles", json.object().put("id", car).put("ride", "comet"))
+  add_vehicle(car)
   for position in 0..wheels_per_vehicle {
     wheel = "wheel-{number}-{position}-".pad_end(64, 'x')
-    intervals = json.object().put("days", 36_500).put("cycles", most_trips)
-    post(
-      supervisor,
-      "/components",
-      json.object().put("id", wheel).put("kind", "🎢".repeat(200)).object("intervals", intervals),
-    )
-    post(
-      mechanic,
-      "/components/{wheel}/moves",
-      json.object().put("vehicle", car).put("at", "{fitted_at}"),
-    )
-    post(mechanic, "/components/{wheel}/inspections", json.object().put("outcome", "passed"))
+    add_component(wheel, days: 36_500, cycles: most_trips)
+    move(wheel, car, fitted_at)
+    _ = pass_inspection(wheel)
   }
-}
-
-fn clearance() -> Clearance {
-  client("olive").get_json<Clearance>("/rides/comet/clearance")
 }
 
 fn main() {
   var server = start()
   opening = Clock.now() - 1h
-  post(client("sue"), "/rides", json.object().put("id", "comet").put("name", "The Comet"))
-  _ = tasks.map_index(vehicles, number => add_vehicle(number, opening))
+  add_comet()
+  _ = tasks.map_index(vehicles, number => add_car_with_wheels(number, opening))
 
   cleared = clearance()
   if not cleared.may_open or cleared.components_checked != wheels {
     panic("a sound ride wasn't cleared")
   }
 
-  post(client("mia"), "/rides/comet/lockouts", json.object().put("reason", "🔧".repeat(2_000)))
+  lock_out(longest_reason)
   for number in 0..vehicles {
     trips = json.object().put("count", most_trips).put("from", "{opening}")
     post(client("olive"), "/vehicles/car-{number}/cycles", trips)
@@ -64,7 +44,7 @@ fn main() {
   _ = exec.stop(server, :kill, 0s)
   server = start()
   refusal = clearance()
-  overdue = refusal.faulty_components.count(wheel => wheel.faults == ["overdue_by_cycles"])
+  overdue = refusal.count_with("overdue_by_cycles")
   if refusal.may_open or refusal.lockouts.size != 1 or overdue != wheels {
     panic("the refusal after a crash doesn't name every cause")
   }

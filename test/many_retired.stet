@@ -3,6 +3,7 @@
 import exec
 import json { Json }
 import tasks
+import ./comet { add_component, retire }
 import ./running { Saved, client, post, start }
 
 const largest_page = 500
@@ -13,16 +14,9 @@ data Page is Json { items: List<Saved>, next: Text? }
 
 fn id(number: Int) -> Text { number.zero_pad(64) }
 
-fn add_component(number: Int) {
-  intervals = json.object().put("days", 7).put("cycles", 100)
-  component = json.object().put("id", id(number)).put("kind", "🎢".repeat(200))
-  post(client("sue"), "/components", component.object("intervals", intervals))
-}
-
 // The first page's reasons take the most memory, and the second's make the longest JSON.
-fn retire(number: Int) {
-  reason = (if number <= largest_page { "🔧" } else { "\u{1}" }).repeat(2_000)
-  post(client("sue"), "/components/{id(number)}/retire", json.object().put("reason", reason))
+fn reason(number: Int) -> Text {
+  (if number <= largest_page { "🔧" } else { "\u{1}" }).repeat(2_000)
 }
 
 fn pages(retired: Str) -> List<List<Text>> {
@@ -38,8 +32,8 @@ fn pages(retired: Str) -> List<List<Text>> {
 
 fn main() {
   var server = start()
-  _ = tasks.map_index(scrapped + 2, workers, number => add_component(number))
-  _ = tasks.map_index(scrapped, workers, number => retire(number + 1))
+  _ = tasks.map_index(scrapped + 2, workers, number => add_component(id(number)))
+  _ = tasks.map_index(scrapped, workers, i => retire(id(i + 1), reason(i + 1)))
   _ = exec.stop(server, :kill, 0s)
 
   server = start()

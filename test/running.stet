@@ -28,7 +28,8 @@ pub fn start(take options: exec.Start = exec.Start {}) -> exec.Child {
   server
 }
 
-pub fn start_with_room() -> exec.Child {
+// That's little enough for a script to fill, and it sets little of the disk aside.
+pub fn start_in_64_mb() -> exec.Child {
   start(exec.Start { settings: [exec.EnvVar { name: "STET_MEMORY", value: "64M" }] })
 }
 
