@@ -7,7 +7,7 @@ import web
 import ./comet {
   add_comet, add_component, add_vehicle, clearance, longest_reason, move, pass_inspection,
 }
-import ./running { Saved, client, post, start_nearly_full, start_in_64_mb }
+import ./running { Saved, client, start_in_64_mb, start_nearly_full }
 
 data Inspections is Json { items: List<Saved> }
 

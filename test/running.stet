@@ -41,8 +41,7 @@ pub fn start_nearly_full() -> exec.Child {
     limits: [exec.ResourceLimit { resource: :file_size, soft: 8 << 20, hard: 8 << 20 }],
   })
 
-  ride = web.Request { method: "POST", body: :json(`{"id":"one-more","name":"One More"}`) }
-  if client("sue").send("/rides", ride).status() != 507 {
+  if not is_refused_for_room("sue", "/rides", `{"id":"one-more","name":"One More"}`) {
     panic("the store isn't full, so this would test nothing")
   }
 
@@ -59,4 +58,8 @@ pub fn client(name: Str) -> web.Client {
 
 pub fn post(by: web.Client, path: Url, take body: json.Writer) {
   _ = by.post_json<Saved>(path, body.finish())
+}
+
+pub fn is_refused_for_room(name: Str, path: Url, body: Str) -> Bool {
+  client(name).send(path, web.Request { method: "POST", body: :json(body) }).status() == 507
 }
