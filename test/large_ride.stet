@@ -6,7 +6,7 @@ import tasks
 import ./comet {
   add_comet, add_component, add_vehicle, clearance, lock_out, longest_reason, move, pass_inspection,
 }
-import ./running { Saved, client, post, start }
+import ./running { client, post, start }
 
 const vehicles = 40
 const wheels_per_vehicle = 50

@@ -4,7 +4,7 @@ import exec
 import tasks
 import web
 import ./comet { add_comet, add_vehicle, lock_out, longest_reason }
-import ./running { client, post, start_in_64_mb }
+import ./running { client, start_in_64_mb }
 
 const lockouts = 4_000
 const workers = 8

@@ -4,7 +4,7 @@ import exec
 import json { Json }
 import tasks
 import ./comet { add_component, retire }
-import ./running { Saved, client, post, start }
+import ./running { Saved, client, start }
 
 const largest_page = 500
 const scrapped = 2 * largest_page + 1
