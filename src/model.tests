@@ -14,9 +14,20 @@ type Pick = Int where 0 <= it <= 3
 type Count = Int where 1 <= it <= 3  // Cycles are in fifties.
 type RideName = comet | meteor
 type Staff = mia | max | sue
+type Mechanic = Staff where it is not :sue
 
 // What a ride may list beside its wheels, or in their place. No car ever has a bar.
 type PartsList = wheels | shouted_wheels | wheels_then_bar | bar_then_wheels | bar
+
+fn PartsList.parts(self, wheels: Int) -> List<(Text, Int)> {
+  match self {
+    :wheels => [("wheel", wheels)]
+    :shouted_wheels => [(" WHEEL ", wheels)]
+    :wheels_then_bar => [("wheel", wheels), ("bar", 1)]
+    :bar_then_wheels => [("bar", 1), ("wheel", wheels)]
+    :bar => [("bar", 1)]
+  }
+}
 
 type Step =
   | wait(Ticks)
@@ -25,13 +36,13 @@ type Step =
   | set_intervals(wheel: Number, is_weekly: Bool, cycles: Count)
   | set_needs(ride: RideName, cars: (Count, Count), parts: PartsList, wheels: Number)
   | move_wheel(wheel: Number, car: Number?, ago: Ticks?, is_correction: Bool)
-  | move_car(by_mia: Bool, car: Number, ride: RideName?)
+  | move_car(by: Mechanic, car: Number, ride: RideName?)
   | log(car: Number, count: Count, ended_ago: Ticks, extra_length: Ticks)
   | void_trips(Pick)
   | inspect_wheel(wheel: Number, has_passed: Bool)
   | void_inspection(Pick)
   | retire_wheel(Number)
-  | lock(by_mia: Bool, ride: RideName)
+  | lock(by: Mechanic, ride: RideName)
   | unlock(Staff, Pick)
   | crash
 
@@ -53,7 +64,7 @@ data Limits { days: Int = 7, cycles: Int = 100 }
 Limits is Json
 
 data Inspected { path: Text, wheel: Int, has_passed: Bool, at: Moment, is_void: Bool = false }
-data Locked { path: Text, by: Staff, ride: RideName }
+data Locked { path: Text, by: Mechanic, ride: RideName }
 data Needed { id: Text, ride: RideName, min: Int, max: Int, parts: List<(Text, Int)> }
 
 type Model {
@@ -172,9 +183,48 @@ fn Model.wrong_parts(self, car: Int, ride: RideName?) -> List<NamedPart> {
   wrong
 }
 
+// Takes the step on the server, and in the model. So does each of the methods that it calls.
+fn Model.take_step(edit self, step: Step) {
+  match step {
+    :wait(ticks) => @pass(@tick * ticks)
+    :wait_half_a_week => @pass(84h)
+    :set_clock_back(ticks) => @pass(@tick * -ticks)
+    :set_intervals(wheel, is_weekly, fifties) => @set_intervals(wheel, is_weekly, fifties * 50)
+    :set_needs(ride, cars, list, wheels) => @set_needs(ride, cars, list.parts(wheels))
+    :move_wheel(wheel, car, ago, is_correction) =>
+      @move_wheel(wheel, car, ago.map(ticks => @last_tick - @tick * ticks), is_correction)
+    :move_car(by, car, ride) => @move_car(by, car, ride)
+    :log(car, fifties, ended_ago, extra_length) => @log(car, fifties * 50, ended_ago, extra_length)
+    :void_trips(pick) => @void_trips(pick)
+    :inspect_wheel(wheel, has_passed) => @inspect_wheel(wheel, has_passed)
+    :void_inspection(pick) => @void_inspection(pick)
+    :retire_wheel(wheel) => @retire_wheel(wheel)
+    :lock(by, ride) => @lock(by, ride)
+    :unlock(by, pick) => @unlock(by, pick)
+    :crash => {
+      kill()
+      start([])
+    }
+  }
+}
+
 fn Model.pass(edit self, time: Duration) {
   move_clock(time)
   @last_tick += time
+}
+
+fn Model.set_intervals(edit self, wheel: Int, is_weekly: Bool, cycles: Int) {
+  limits = Limits { days: if is_weekly { 7 } else { 3 }, cycles }
+  reply = supervisor().put("/components/wheel-{wheel}/intervals", json.encode(limits))
+  expect reply.status() == 200
+  @limits_of_wheel[wheel] = limits
+}
+
+// `cars` has the two ends of the range, in either order.
+fn Model.set_needs(edit self, ride: RideName, cars: (Count, Count), parts: [(Text, Int)]) {
+  (fewest, most) = (min(cars.0, cars.1), max(cars.0, cars.1))
+  id = set_requirements(ride.name, requirements_body(fewest, most, parts))
+  @needs.push(Needed { id, ride, min: fewest, max: most, parts })
 }
 
 fn Model.move_wheel(edit self, wheel: Int, car: Number?, given: Moment?, is_correction: Bool) {
@@ -205,107 +255,81 @@ fn Model.move_wheel(edit self, wheel: Int, car: Number?, given: Moment?, is_corr
   }
 }
 
-// Takes the step on the server, and in the model.
-fn Model.take_step(edit self, step: Step) {
-  match step {
-    :wait(ticks) => @pass(@tick * ticks)
-    :wait_half_a_week => @pass(84h)
-    :set_clock_back(ticks) => @pass(@tick * -ticks)
-    :set_intervals(wheel, is_weekly, fifties) => {
-      limits = Limits { days: if is_weekly { 7 } else { 3 }, cycles: fifties * 50 }
-      expect supervisor().put("/components/wheel-{wheel}/intervals", json.encode(limits)).status()
-        == 200
-      @limits_of_wheel[wheel] = limits
-    }
-    :set_needs(ride, (one_end, other_end), list, wheels) => {
-      (fewest, most) = (min(one_end, other_end), max(one_end, other_end))
-      parts: List<(Text, Int)> = match list {
-        :wheels => [("wheel", wheels)]
-        :shouted_wheels => [(" WHEEL ", wheels)]
-        :wheels_then_bar => [("wheel", wheels), ("bar", 1)]
-        :bar_then_wheels => [("bar", 1), ("wheel", wheels)]
-        :bar => [("bar", 1)]
-      }
-
-      id = set_requirements(ride.name, requirements_body(fewest, most, parts))
-      @needs.push(Needed { id, ride, min: fewest, max: most, parts })
-    }
-    :move_wheel(wheel, car, ago, is_correction) => {
-      @move_wheel(wheel, car, ago.map(ticks => @last_tick - @tick * ticks), is_correction)
-    }
-    :move_car(by_mia, car, ride) => {
-      by = if by_mia { Staff.mia } else { Staff.max }
-      reply = move_vehicle_as(person(by.name), "car-{car}", ride.map(each => copy each.name))
-      was_on = @ride_of_car[car]
-      if ride != was_on and @lockouts.any(held => held.ride == was_on and held.by != by) {
-        expect is_conflict(reply, "locked_out")
-      } else {
-        expect reply.status() == 200
-        @ride_of_car[car] = ride
-      }
-    }
-    :log(car, fifties, ended_ago, extra_length) => {
-      @pass(@tick)
-      (count, to) = (fifties * 50, @last_tick - @tick * ended_ago)
-      from = to - @tick * (1 + extra_length)
-      reply = log_trips("car-{car}", count, from, to)
-      move_times = @moves_of_car(car).map(moved => moved.at)
-      if move_times.any(at => from < at < to) {
-        expect is_conflict(reply, "spans_move")
-      } else if move_times.any(at => at > now()) {
-        expect is_conflict(reply, "move_in_future")
-      } else if not [1, 2].any(wheel => @car_of(wheel, from) == car) {
-        expect is_conflict(reply, "nothing_fitted")
-      } else {
-        expect reply.status() == 201
-        path = "/vehicles/car-{car}/cycles/{reply.text_at("id")}"
-        inspections_before = @inspections.size
-        @trips.push(Logged { path, car, count, from, to, at: now(), inspections_before })
-      }
-    }
-    :void_trips(pick) => if pick < @trips.size {
-      expect void_as(supervisor(), @trips[pick].path).status() == 200
-      _ = @trips.remove(pick)
-    }
-    :inspect_wheel(wheel, has_passed) if @retired_wheels.has(wheel) => {
-      reply = try_to_inspect("wheel-{wheel}", if has_passed { "passed" } else { "failed" })
-      expect is_conflict(reply, "retired")
-    }
-    :inspect_wheel(wheel, has_passed) => {
-      path = inspect("wheel-{wheel}", if has_passed { "passed" } else { "failed" })
-      @inspections.push(Inspected { path, wheel, has_passed, at: now() })
-    }
-    :void_inspection(pick) => if pick < @inspections.size {
-      edit inspection = @inspections[pick]
-      expect void_as(mechanic(), inspection.path).status()
-        == if inspection.is_void { 409 } else { 200 }
-      inspection.is_void = true
-    }
-    :retire_wheel(wheel) => {
-      reply = retire("wheel-{wheel}")
-      if @retired_wheels.has(wheel) {
-        expect is_conflict(reply, "already_retired")
-      } else if @place_of(wheel) is not none {
-        expect is_conflict(reply, "still_fitted")
-      } else {
-        expect reply.status() == 200
-        @retired_wheels.push(wheel)
-      }
-    }
-    :lock(by_mia, ride) => {
-      by = if by_mia { Staff.mia } else { Staff.max }
-      @lockouts.push(Locked { path: lock_out(person(by.name), ride.name), by, ride })
-    }
-    :unlock(by, pick) => if pick < @lockouts.size {
-      is_own = @lockouts[pick].by == by
-      expect person(by.name).delete(@lockouts[pick].path).status() == if is_own { 204 } else { 403 }
-      if is_own { _ = @lockouts.remove(pick) }
-    }
-    :crash => {
-      kill()
-      start([])
-    }
+fn Model.move_car(edit self, by: Mechanic, car: Int, ride: RideName?) {
+  reply = move_vehicle_as(person(by.name), "car-{car}", ride.map(each => copy each.name))
+  was_on = @ride_of_car[car]
+  if ride != was_on and @lockouts.any(held => held.ride == was_on and held.by != by) {
+    expect is_conflict(reply, "locked_out")
+  } else {
+    expect reply.status() == 200
+    @ride_of_car[car] = ride
   }
+}
+
+fn Model.log(edit self, car: Int, count: Int, ended_ago: Ticks, extra_length: Ticks) {
+  @pass(@tick)
+  to = @last_tick - @tick * ended_ago
+  from = to - @tick * (1 + extra_length)
+  reply = log_trips("car-{car}", count, from, to)
+  move_times = @moves_of_car(car).map(moved => moved.at)
+  if move_times.any(at => from < at < to) {
+    expect is_conflict(reply, "spans_move")
+  } else if move_times.any(at => at > now()) {
+    expect is_conflict(reply, "move_in_future")
+  } else if not [1, 2].any(wheel => @car_of(wheel, from) == car) {
+    expect is_conflict(reply, "nothing_fitted")
+  } else {
+    expect reply.status() == 201
+    path = "/vehicles/car-{car}/cycles/{reply.text_at("id")}"
+    inspections_before = @inspections.size
+    @trips.push(Logged { path, car, count, from, to, at: now(), inspections_before })
+  }
+}
+
+fn Model.void_trips(edit self, pick: Pick) {
+  if pick >= @trips.size { return }
+  expect void_as(supervisor(), @trips[pick].path).status() == 200
+  _ = @trips.remove(pick)
+}
+
+fn Model.inspect_wheel(edit self, wheel: Int, has_passed: Bool) {
+  (id, outcome) = ("wheel-{wheel}", if has_passed { "passed" } else { "failed" })
+  if @retired_wheels.has(wheel) {
+    expect is_conflict(try_to_inspect(id, outcome), "retired")
+  } else {
+    path = inspect(id, outcome)
+    @inspections.push(Inspected { path, wheel, has_passed, at: now() })
+  }
+}
+
+fn Model.void_inspection(edit self, pick: Pick) {
+  edit inspection = @inspections.get(pick) else return
+  reply = void_as(mechanic(), inspection.path)
+  expect reply.status() == if inspection.is_void { 409 } else { 200 }
+  inspection.is_void = true
+}
+
+fn Model.retire_wheel(edit self, wheel: Int) {
+  reply = retire("wheel-{wheel}")
+  if @retired_wheels.has(wheel) {
+    expect is_conflict(reply, "already_retired")
+  } else if @place_of(wheel) is not none {
+    expect is_conflict(reply, "still_fitted")
+  } else {
+    expect reply.status() == 200
+    @retired_wheels.push(wheel)
+  }
+}
+
+fn Model.lock(edit self, by: Mechanic, ride: RideName) {
+  @lockouts.push(Locked { path: lock_out(person(by.name), ride.name), by, ride })
+}
+
+fn Model.unlock(edit self, by: Staff, pick: Pick) {
+  held = @lockouts.get(pick) else return
+  is_own = held.by == by
+  expect person(by.name).delete(held.path).status() == if is_own { 204 } else { 403 }
+  if is_own { _ = @lockouts.remove(pick) }
 }
 
 data Wheel is Json { vehicle: Text?, cycles: Int, last_inspection: Since?, faults: List<Text> }
@@ -394,7 +418,7 @@ fn compare_with_model(tick: Duration, steps: [Step]) {
       at = model.last_tick - tick * 3
       expect correct_move("wheel-{n}", "car-{n}", at).status() == 201
       model.moves.push(Moved { wheel: n, car: n, at })
-      model.take_step(:inspect_wheel(n, true))
+      model.inspect_wheel(n, has_passed: true)
     }
 
     for step in steps {
