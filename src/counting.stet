@@ -10,8 +10,9 @@ pub fn move_during(state: State, vehicle_id: Str, span: Span) -> Moment? {
     if state.moves.row(key) is some(move) and move.vehicle == vehicle_id { not divides(move, span) }
   }
 
-  for key in state.moves_lasting_past(vehicle_id, span.from) {
+  for key in state.moves_not_ended_by(vehicle_id, span.from) {
     move = state.listed_move(key)
+    if not move.lasts_past(span.from) { continue }  // It was overridden altogether.
     if span.from < move.at < span.to { return move.at }
     if move.until is some(until) and until < span.to { return until }
   }
@@ -85,7 +86,7 @@ fn may_follow(trips: Trips, inspection: LastInspection) -> Bool {
 pub fn fitted_throughout(state: State, trips: Trips) -> Set<Text> {
   claim every id: Text { result.has(id) == was_fitted(state, id, trips) }
 
-  moves = state.moves_lasting_past(trips.vehicle, trips.span.from)
+  moves = state.moves_not_ended_by(trips.vehicle, trips.span.from)
   Set.of(moves.filter(key => covers(state.listed_move(key), trips)).map(key => key.0))
 }
 

@@ -12,14 +12,15 @@ pub fn future_moves_on(state: State, vehicle_id: Str, now: Moment) -> List<Futur
       == (named.vehicle == vehicle_id and now < named.at and is_recorded(state, named))
   }
 
-  state.moves_lasting_past(vehicle_id, now).flat_map(key => {
+  state.moves_not_ended_by(vehicle_id, now).flat_map(key => {
     times = times_after(state.listed_move(key), now)
     times.map(at => FutureMove { component: key.0, vehicle: vehicle_id, at })
   })
 }
 
-// The start and the end of a move that lasts past `now`, if they're after it.
+// The move's start and its end, if they're after `now`.
 fn times_after(move: Move, now: Moment) -> List<Moment> {
+  if not move.lasts_past(now) { return [] }
   var times = List<Moment>()
   if now < move.at { times.push(move.at) }
   if move.until is some(until) { times.push(until) }

@@ -235,19 +235,21 @@ pub fn State.components_on(self, vehicle_id: Str) -> List<Text> {
     .map(((component_id, _)) => component_id)
 }
 
-// The keys of the moves that have a component on the vehicle for some time after `moment`.
-pub fn State.moves_lasting_past(self, vehicle_id: Str, moment: Moment) -> List<(Text, Text)> {
+// The keys of the moves onto a vehicle that have no end, or one after `moment`. That includes any
+// that were overridden altogether, since leaving those out would take a second read of each row.
+pub fn State.moves_not_ended_by(self, vehicle_id: Str, moment: Moment) -> List<(Text, Text)> {
   claim every key: (Text, Text) {
-    result.has(key)
-      == (@moves.row(key) is some(move) and move.vehicle == vehicle_id and move.lasts_past(moment))
+    if @moves.row(key) is some(move) and move.vehicle == vehicle_id {
+      result.has(key) or (move.until is some(until) and until <= moment)
+    }
   }
 
+  claim every key in result { @moves.row(key)?.vehicle == vehicle_id }
+
   current = @moves.all_with_key(it => it.current_on, vehicle_id).keys()
-  ended = @moves_ended_after(vehicle_id, moment)
-  current + ended.filter(key => @listed_move(key).lasts_past(moment))
+  current + @moves_ended_after(vehicle_id, moment)
 }
 
-// These include any that were overridden altogether.
 fn State.moves_ended_after(self, vehicle_id: Str, moment: Moment) -> List<(Text, Text)> {
   claim every key: (Text, Text) {
     if @moves.row(key) is some(move)
